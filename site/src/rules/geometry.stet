@@ -1,0 +1,86 @@
+// Places and lines on the ground. They're in whole centimeters, so whether a foot crossed a rope is
+// never a matter of rounding.
+
+// A kilometer each way is far more than a field needs, and means that no product can overflow.
+pub type Coordinate = Int where -100_000 <= it <= 100_000
+
+// x runs east and y runs south, as they do on the canvas.
+pub data Point { x: Coordinate, y: Coordinate }
+
+pub data Segment { from: Point, to: Point }
+
+pub fn Point.plus(self, offset: Point) -> Point { Point { x: @x + offset.x, y: @y + offset.y } }
+
+pub fn Point.minus(self, other: Point) -> Point { Point { x: @x - other.x, y: @y - other.y } }
+
+pub fn Point.dot(self, other: Point) -> Int { @x * other.x + @y * other.y }
+
+pub fn Point.distance_to(self, other: Point) -> F64 {
+  gap = other.minus(self)
+  F64(gap.dot(gap)).sqrt()
+}
+
+// The whole point that's nearest to (x, y).
+pub fn Point.nearest(x: F64, y: F64) -> Point {
+  Point { x: x.round().to_int_clamped(), y: y.round().to_int_clamped() }
+}
+
+pub fn Segment.length(self) -> F64 { @from.distance_to(@to) }
+
+// The point that's this share of the way along, where 0 is the start and 1 is the end.
+pub fn Segment.at(self, share: F64) -> Point {
+  run = @to.minus(@from)
+  @from.plus(Point.nearest(F64(run.x) * share, F64(run.y) * share))
+}
+
+// This is positive on one side of the segment's line, negative on the other, and zero on the line.
+pub fn Segment.side_of(self, point: Point) -> Int {
+  (@to.x - @from.x) * (point.y - @from.y) - (@to.y - @from.y) * (point.x - @from.x)
+}
+
+// Whether `path` takes a foot from one side of this segment to the other, between its two ends.
+//
+// A foot that lands exactly on the line belongs to its positive side. So stepping onto a rope and
+// then off its far side is one crossing, and never two or none.
+pub fn Segment.is_crossed_by(self, path: Segment) -> Bool {
+  if (@side_of(path.from) >= 0) == (@side_of(path.to) >= 0) { return false }
+  (first, second) = (path.side_of(@from), path.side_of(@to))
+  min(first, second) <= 0 <= max(first, second)
+}
+
+// How far along `path` it meets this segment's line, from 0 to 1. The path has to cross the line.
+pub fn Segment.share_of_crossing(self, path: Segment) -> F64 {
+  before = F64(@side_of(path.from))
+  before / (before - F64(@side_of(path.to)))
+}
+
+pub fn Segment.closest_to(self, point: Point) -> Point {
+  run = @to.minus(@from)
+  if run.dot(run) == 0 { return @from }
+  @at((F64(point.minus(@from).dot(run)) / F64(run.dot(run))).clamp(0.0, 1.0))
+}
+
+// The shortest line from this segment to another one that it doesn't cross.
+pub fn Segment.gap_to(self, other: Segment) -> Segment {
+  var shortest = Segment { from: @from, to: other.closest_to(@from) }
+  for gap in [
+    Segment { from: @to, to: other.closest_to(@to) },
+    Segment { from: @closest_to(other.from), to: other.from },
+    Segment { from: @closest_to(other.to), to: other.to },
+  ] {
+    if gap.length() < shortest.length() { shortest = gap }
+  }
+
+  shortest
+}
+
+// A rope is as much in the way going back as it was coming.
+pub proof fn crossing_works_both_ways(rope: Segment, here: Point, there: Point) {
+  claim rope.is_crossed_by(Segment { from: here, to: there })
+    == rope.is_crossed_by(Segment { from: there, to: here })
+}
+
+// Nobody trips by standing still, even on top of a rope.
+pub proof fn standing_crosses_nothing(rope: Segment, here: Point) {
+  claim not rope.is_crossed_by(Segment { from: here, to: here })
+}
