@@ -1,0 +1,32 @@
+// A campsite is a layout that's known to be fair. There's no way to make one without a clean walk
+// home, taken by the same rules as the player's.
+import ./layout { Layout }
+import ./route { Leg }
+import ./walk { Walk }
+
+pub type Campsite { pub readonly solution: Walk }
+  claim @solution.is_home() and @solution.trips.is_empty()
+
+// Walks the route, and accepts the layout if that gets home without a trip. The player is allowed
+// as many high steps as the route has, and `spare` more.
+pub fn Campsite.verify(take layout: Layout, route: [Leg], spare: u8) -> Campsite? {
+  var solution = Walk(layout, route.count(leg => leg.is_high) + spare)
+  for leg in route {
+    if leg.is_high { _ = solution.step_high() }
+    for _ in 0..leg.strides() {
+      if not solution.is_home() { _ = solution.stride(leg.direction.pace()) }
+    }
+  }
+
+  if not solution.is_home() or not solution.trips.is_empty() { return none }
+  Campsite { solution }
+}
+
+// The player gets the very field that was solved, and enough high steps to solve it the same way.
+pub fn Campsite.begin_walk(self) -> Walk {
+  claim identical(result.layout, @solution.layout)
+  claim result.high_steps_left() >= @solution.high_steps.size
+  claim result.strides.is_empty() and result.trips.is_empty()
+
+  Walk(@solution.layout, @solution.allowance)
+}
