@@ -1,11 +1,24 @@
 // A campsite is a layout that's known to be fair. There's no way to make one without a clean walk
 // home, taken by the same rules as the player's.
-import ./layout { Layout }
+import ./layout { Layout, Rope }
 import ./route { Leg }
+import ./sweep { is_in_view }
 import ./walk { Walk }
 
 pub type Campsite { pub readonly solution: Walk }
   claim @solution.is_home() and @solution.trips.is_empty()
+  // The flashlight can show every rope, and every rope has a tent with somebody in it to wake.
+  claim every rope in @solution.layout.ropes {
+    is_in_view(@solution.layout.start, rope.line.from)
+      and is_in_view(@solution.layout.start, rope.line.to)
+      and 0 <= rope.tent < @solution.layout.tents.size
+  }
+
+fn is_fair(rope: Rope, layout: Layout) -> Bool {
+  is_in_view(layout.start, rope.line.from)
+    and is_in_view(layout.start, rope.line.to)
+    and 0 <= rope.tent < layout.tents.size
+}
 
 // Walks the route, and accepts the layout if that gets home without a trip. The player is allowed
 // as many high steps as the route has, and `spare` more.
@@ -19,6 +32,7 @@ pub fn Campsite.verify(take layout: Layout, route: [Leg], spare: u8) -> Campsite
   }
 
   if not solution.is_home() or not solution.trips.is_empty() { return none }
+  if not solution.layout.ropes.all(rope => is_fair(rope, solution.layout)) { return none }
   Campsite { solution }
 }
 

@@ -1,5 +1,5 @@
 import ./geometry { line }
-import ./layout { Rope, small_field, tent_at }
+import ./layout { small_field, tent_at }
 import ./route { find_route }
 
 fn due_east(is_high: Bool) -> Leg { Leg { direction: :east, is_high } }
@@ -40,4 +40,16 @@ test "there's no route through a wall of tents" {
   var field = small_field()
   for y in 100..1280 by 140 { field.tents.push(tent_at(1000, y, "Wall")) }
   expect find_route(field) is none
+}
+
+test "a rope that's behind the camper, out of the picture or nobody's is refused" {
+  for rope in [
+    Rope { line: line(60, 100, 300, 230), tent: 1 },
+    Rope { line: line(500, 230, 500, -10), tent: 1 },
+    Rope { line: line(500, 230, 500, 100), tent: 3 },
+  ] {
+    var field = small_field()
+    field.ropes.push(rope)
+    expect Campsite.verify(field, List.filled(9, due_east(true)), 0) is none
+  }
 }
