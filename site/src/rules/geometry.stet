@@ -16,8 +16,8 @@ pub fn Point.minus(self, other: Point) -> Point { Point { x: @x - other.x, y: @y
 pub fn Point.dot(self, other: Point) -> Int { @x * other.x + @y * other.y }
 
 pub fn Point.distance_to(self, other: Point) -> F64 {
-  gap = other.minus(self)
-  F64(gap.dot(gap)).sqrt()
+  (east, south) = (F64(other.x - @x), F64(other.y - @y))
+  (east * east + south * south).sqrt()
 }
 
 // The whole point that's nearest to (x, y).

@@ -1,0 +1,147 @@
+// One night from start to finish: what the player may do when, and how long everything takes.
+import ./campsite { Campsite }
+import ./layout { Obstacle }
+import ./nights { Night }
+import ./steering { Steering }
+import ./sweep { Milliseconds, Sweep }
+import ./walk { Pace, Walk }
+
+const fumbling_time = 900
+pub const flicker_time = 700
+pub const bedtime = 1400
+
+pub type Phase = fumbling | sweeping | flickering | dark | bedtime | morning
+
+// What the camper is in the middle of. They can't take another stride until it's over.
+pub table Motion | time: Int {
+  standing       | 0
+  striding       | 240
+  high_striding  | 320
+  stumbling      | 900
+  bumping        | 400
+}
+
+// Something that the player should hear about.
+pub type Cue =
+  | light_on
+  | light_dying
+  | light_out
+  | footfall
+  | high_footfall
+  | woke(tent: Int)
+  | bumped(Obstacle)
+  | home
+  | sunrise
+
+pub type Game {
+  pub readonly night: Night,
+  pub readonly campsite: Campsite,
+  pub readonly walk: Walk,
+  pub readonly sweep: Sweep = Sweep(),
+  pub readonly phase: Phase = :fumbling,
+  pub readonly time_in_phase: Int = 0,
+  pub readonly motion: Motion = :standing,
+  pub readonly time_in_motion: Int = 0,
+}
+  // The field that's walked is the one that was verified, at every moment of the night.
+  claim identical(@walk.layout, @campsite.solution.layout)
+  claim @walk.allowance == @campsite.solution.allowance
+  // The light never goes out early, and nobody can walk, or trip, until it has.
+  claim @sweep.is_over() or @phase is :fumbling | :sweeping
+  claim if @phase is :fumbling | :sweeping | :flickering { @walk.strides.is_empty() }
+
+pub fn Game.new(night: Night, take campsite: Campsite) -> Game {
+  Game { night, walk: campsite.begin_walk(), campsite }
+}
+
+// Plays one frame.
+pub fn Game.advance(edit self, elapsed: Milliseconds, edit steering: Steering) -> List<Cue> {
+  claim identical(@campsite, old @campsite)
+
+  @time_in_phase += elapsed
+  @time_in_motion += elapsed
+  if @phase == :dark {
+    return if @time_in_motion < @motion.time {
+      []
+    } else {
+      @move(steering.take_pace(@walk.position()))
+    }
+  }
+
+  steering.forget_taps()
+  if @next_phase() is some((phase, cue)) {
+    @enter(phase)
+    return [cue]
+  }
+
+  if @phase == :sweeping { @sweep.advance(elapsed, @night.battery) }
+  []
+}
+
+// The phase that's due to begin, if there is one. The dark lasts for as long as the player takes.
+fn Game.next_phase(self) -> (Phase, Cue)? {
+  match @phase {
+    :fumbling if @time_in_phase >= fumbling_time => (:sweeping, :light_on)
+    :sweeping if @sweep.is_over() => (:flickering, :light_dying)
+    :flickering if @time_in_phase >= flicker_time => (:dark, :light_out)
+    :bedtime if @time_in_phase >= bedtime => (:morning, :sunrise)
+    else => none
+  }
+}
+
+// Returns whether a high step began.
+pub fn Game.step_high(edit self) -> Bool {
+  claim identical(@campsite, old @campsite)
+
+  @phase == :dark and @walk.step_high()
+}
+
+// A camper who's lost can lie down where they are, and wait for the sun.
+pub fn Game.give_up(edit self) {
+  claim identical(@campsite, old @campsite) and identical(@walk, old @walk)
+
+  if @phase == :dark { @enter(:bedtime) }
+}
+
+fn Game.enter(edit self, phase: Phase) {
+  proved require @sweep.is_over() or phase == :sweeping
+  proved require @walk.strides.is_empty() or phase is :bedtime | :morning
+
+  @phase = phase
+  @time_in_phase = 0
+}
+
+fn Game.move(edit self, wish: Pace?) -> List<Cue> {
+  proved require @phase == :dark
+
+  if @walk.is_home() {
+    @enter(:bedtime)
+    return [:home]
+  }
+
+  pace = wish else {
+    @begin(:standing)
+    return []
+  }
+
+  (trips_before, is_high) = (@walk.trips.size, @walk.is_stepping_high())
+  if @walk.stride(pace) is some(obstacle) {
+    @begin(:bumping)
+    return [:bumped(obstacle)]
+  }
+
+  if @walk.trips.size > trips_before {
+    @begin(:stumbling)
+    return @walk.trips[trips_before..].map(trip => Cue.woke(@walk.tent_woken_by(trip)))
+  }
+
+  @begin(if is_high { :high_striding } else { :striding })
+  [if is_high { :high_footfall } else { :footfall }]
+}
+
+// The time that the last motion ran over counts toward this one, so that the camper walks at the
+// same speed on any screen.
+fn Game.begin(edit self, motion: Motion) {
+  @time_in_motion = if @motion == :standing { 0 } else { @time_in_motion - @motion.time }
+  @motion = motion
+}

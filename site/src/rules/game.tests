@@ -1,0 +1,59 @@
+import ./campsite { small_campsite }
+import ./route { find_route }
+
+fn play(edit game: Game, edit steering: Steering, time: Int) -> List<Cue> {
+  var cues = List<Cue>()
+  for _ in 0..time / 20 { cues.append(game.advance(20, edit steering)) }
+  cues
+}
+
+fn game_in_the_dark() -> Game {
+  var game = Game(:monday, small_campsite()), steering = Steering()
+  while game.phase != :dark { _ = game.advance(100, edit steering) }
+  game
+}
+
+test "keys do nothing until the light has gone out" {
+  var game = Game(:monday, small_campsite()), steering = Steering()
+  expect play(edit game, edit steering, 8400) == [:light_on, :light_dying]
+  steering.press_key("ArrowRight")
+  steering.release_key("ArrowRight")
+  game.give_up()
+  expect not game.step_high()
+  expect play(edit game, edit steering, 1000) == [:light_out]
+  expect game.phase == :dark and game.walk.strides.is_empty()
+}
+
+test "a blundering walk wakes somebody at each rope, and ends in the morning" {
+  var game = game_in_the_dark(), steering = Steering()
+  steering.press_key("ArrowRight")
+  cues = play(edit game, edit steering, 20_000)
+  expect cues.filter(cue => cue != :footfall) == [:woke(1), :woke(2), :home, :sunrise]
+  expect game.walk.strides.size == 36
+}
+
+test "one stride over two ropes wakes both of their owners" {
+  var field = small_campsite().solution.layout
+  field.ropes[1].line = field.ropes[0].line
+  campsite = Campsite.verify(field, find_route(field) else [], 0) else panic("there's a way round")
+  var game = Game(:monday, campsite), steering = Steering()
+  steering.press_key("ArrowRight")
+  expect play(edit game, edit steering, 20_000).filter(cue => cue is :woke(_))
+    == [:woke(1), :woke(2)]
+}
+
+test "the camper walks at the same speed on any screen" {
+  frame = each(4, 16, 50, 100)
+  var game = game_in_the_dark(), steering = Steering()
+  steering.press_key("ArrowUp")
+  for _ in 0..4000 / frame { _ = game.advance(frame, edit steering) }
+  expect game.walk.strides.size == 17
+}
+
+test "giving up brings the morning, and the camper stays where they lay down" {
+  var game = game_in_the_dark(), steering = Steering()
+  game.give_up()
+  steering.press_key("ArrowRight")
+  expect play(edit game, edit steering, 2000) == [:sunrise]
+  expect game.walk.strides.is_empty() and not game.step_high()
+}

@@ -1,0 +1,79 @@
+// Turns keys and a pointer into the next stride.
+import ./compass { Direction }
+import ./geometry { Point }
+import ./walk { Pace, stride_length }
+
+// These are physical keys, so the letters keep their shape on any keyboard.
+table direction_of(key: Str) -> Direction? {
+  "ArrowUp" or "KeyW"    => :north
+  "ArrowDown" or "KeyS"  => :south
+  "ArrowLeft" or "KeyA"  => :west
+  "ArrowRight" or "KeyD" => :east
+  else                   => none
+}
+
+// The camper stops this close to the pointer, and so doesn't pace back and forth over it.
+const near_enough = 20.0
+
+// A tap can be over before the next stride is due, so it's remembered until then.
+pub type Steering {
+  held_keys: Set<Text> = Set(),
+  tapped_keys: Set<Text> = Set(),
+  held_point: Point? = none,
+  tapped_point: Point? = none,
+}
+
+pub fn Steering.new() -> Steering { Steering {} }
+
+pub fn steers(key: Str) -> Bool { direction_of(key) is not none }
+
+pub fn Steering.press_key(edit self, key: Str) {
+  if @held_keys.has(key) { return }
+  @held_keys.add(key)
+  @tapped_keys.add(key)
+}
+
+pub fn Steering.release_key(edit self, key: Str) { _ = @held_keys.swap_remove(key) }
+
+pub fn Steering.press_pointer(edit self, point: Point) {
+  @held_point = point
+  @tapped_point = point
+}
+
+pub fn Steering.move_pointer(edit self, point: Point) {
+  if @held_point is not none { @held_point = point }
+}
+
+pub fn Steering.release_pointer(edit self) { @held_point = none }
+
+pub fn Steering.forget_taps(edit self) {
+  @tapped_keys = Set()
+  @tapped_point = none
+}
+
+// The stride that the player is asking for, if any. Keys win over the pointer.
+pub fn Steering.take_pace(edit self, position: Point) -> Pace? {
+  heading = @heading()
+  target = if @held_point is none { @tapped_point } else { @held_point }
+  @forget_taps()
+  if heading is some(direction) { direction.pace() } else { pace_toward(position, try target) }
+}
+
+fn Steering.heading(self) -> Direction? {
+  dx = @push(:east) - @push(:west)
+  dy = @push(:south) - @push(:north)
+  Direction.all.first_where(direction => direction.dx == dx and direction.dy == dy)
+}
+
+fn Steering.push(self, direction: Direction) -> Int {
+  is_pushed = @held_keys.any(key => direction_of(key) == direction)
+    or @tapped_keys.any(key => direction_of(key) == direction)
+  if is_pushed { 1 } else { 0 }
+}
+
+fn pace_toward(position: Point, target: Point) -> Pace? {
+  distance = position.distance_to(target)
+  if distance < near_enough { return none }
+  share = F64(stride_length) / distance
+  Point.nearest(F64(target.x - position.x) * share, F64(target.y - position.y) * share)
+}
