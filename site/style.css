@@ -29,3 +29,19 @@
 
 .stage { grid-area: stage; }
 canvas { display: block; width: 100%; border-radius: 14px; background: #060812; box-shadow: 0 0 0 1px #ffffff1f; }
+canvas { scroll-margin: 4rem; touch-action: none; user-select: none; -webkit-user-select: none; }
+
+.panel { grid-area: panel; display: flex; flex-direction: column; gap: 1.1rem; min-width: 0; }
+.panel :is(h2, p, ol, ul) { margin: 0; }
+.lead { font: italic 1.15rem/1.45 var(--font-heading); }
+.big { min-height: 3.25rem; font-size: 1.05rem; }
+
+.how-to { display: grid; gap: 0.6rem; padding-left: 1.3rem; color: #b9bdd0; }
+.how-to strong, .how-to ::marker { color: #ffd873; }
+
+.allowance { display: grid; gap: 0.3rem; }
+.pips { display: flex; gap: 0.4rem; }
+.pips span { display: grid; place-items: center; width: 2.4rem; height: 2.4rem; border-radius: 50%; color: #2b1d00; background: #ffd873; transition: 0.3s; }
+.pips .spent { color: #59607d; background: #ffffff10; }
+.step-high { min-height: 4rem; gap: 0.75rem; touch-action: none; user-select: none; -webkit-user-select: none; }
+.step-high.spent { color: #9aa0ba; background: #ffffff14; }

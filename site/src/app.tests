@@ -1,12 +1,41 @@
-import test_tabs { css, open_tab, wait }
+import test_tabs { BrowserTab, css, wait }
+import ./helpers { monday, open_at, open_in_the_dark, wait_for_the_dark, walk }
 
 with test_tabs
 
-test "the first screen shows a campsite by flashlight" {
-  tab = open_tab("/")
-  tab.set_frame_rate(10)
-  wait(200ms)
-  expect tab.texts(css("h1")) == ["Back to the Tent"]
-  box = tab.bounding_box(css("canvas"))
-  expect tab.color_at(css("canvas"), box.width * 0.15, box.height * 0.1).g < 60
+fn left(tab: BrowserTab) -> List<Text> { tab.texts(css("#high-steps-left")) }
+
+test "Space starts the night, and isn't spent on a high step while the light is on" {
+  tab = open_at(monday)
+  tab.press("space")
+  wait(2s)
+  tab.press("space")
+  wait_for_the_dark(tab)
+  expect left(tab) == ["3 high steps left"]
+}
+
+test "holding Space, or pressing it twice, costs one high step" {
+  tab = open_in_the_dark(monday)
+  tab.press("space")
+  tab.key_down("space")
+  walk(tab, "right", 5)
+  tab.key_repeat("space")
+  tab.key_up("space")
+  expect left(tab) == ["2 high steps left"] and tab.count(css(".pips .spent")) == 1
+}
+
+test "the button costs one high step however long it's held, and they run out" {
+  tab = open_in_the_dark(monday)
+  tab.hover("Step high")
+  tab.pointer_down()
+  walk(tab, "up", 4)
+  tab.pointer_up()
+  expect left(tab) == ["2 high steps left"]
+  tab.press_in("Step high", "enter")
+  expect left(tab) == ["1 high step left"]
+  for _ in 0..2 {
+    walk(tab, "down", 4)
+    tab.click("Step high")
+    expect left(tab) == ["0 high steps left"]
+  }
 }

@@ -1,29 +1,51 @@
 // The canvas, and the loop that keeps it moving.
 import browser
-import ./paint/beam { draw_beam }
+import ./paint/night { draw_night, draw_showpiece }
 import ./paint/scenery { Scenery }
+import ./rules/geometry { Point }
 import ./rules/layout { field_height, field_width }
 import ./rules/pitching { pitch }
+import ./session
 
 // The first screen shows a campsite of its own, so it gives nothing away.
 const showpiece = pitch(:saturday, 12).solution.layout
 
+// A hidden tab gets no frames, so a long gap counts as a short one and the game waits.
+const longest_frame = 100
+
 fn animate(canvas: HTMLCanvasElement) {
   pen = canvas.get_context("2d") else return
-  var scenery = Scenery()
+  var scenery = Scenery(), last_frame = (await Window.next_frame()).round()
   loop {
-    now = await Window.next_frame()
-    scenery.draw(pen, showpiece, :torch)
-    draw_beam(pen, showpiece.start, ((now / 2200.0).sin() * 42_000.0).to_int_clamped(), 0.8)
+    now = (await Window.next_frame()).round()
+    session.advance((now - last_frame).to_int_clamped(0, longest_frame))
+    last_frame = now
+    if session.game is some(game) {
+      draw_night(pen, edit scenery, game)
+    } else {
+      draw_showpiece(pen, edit scenery, showpiece, now)
+    }
   }
 }
 
+fn point_of(event: PointerEvent) -> Point {
+  scale = F64(field_width) / event.width
+  Point.nearest(event.x * scale, event.y * scale)
+}
+
 pub view Stage() {
-  <canvas
-    width={field_width}
-    height={field_height}
-    role="img"
-    aria-label="The campsite"
-    on.mount={await animate(element)}
-  ></canvas>
+  <div class="stage">
+    <canvas
+      id="field"
+      width={field_width}
+      height={field_height}
+      role="img"
+      aria-label="The campsite"
+      on.mount={await animate(element)}
+      on.pointerdown={if event.button == 0 { session.press_pointer(point_of(event)) }}
+      on.pointermove={session.move_pointer(point_of(event))}
+      on.pointerup={session.release_pointer()}
+      on.pointercancel={session.release_pointer()}
+    ></canvas>
+  </div>
 }

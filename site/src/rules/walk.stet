@@ -71,6 +71,12 @@ pub fn Walk.is_stepping_high(self) -> Bool {
   @high_steps.any(first => @strides.size < first + strides_per_high_step)
 }
 
+// How many of the strides to come will be high.
+pub fn Walk.high_strides_left(self) -> Int {
+  first = @high_steps.last() else return 0
+  max(first + strides_per_high_step - @strides.size, 0)
+}
+
 // Starts a high step, and returns whether it did. A second press in the middle of one costs
 // nothing.
 pub fn Walk.step_high(edit self) -> Bool {

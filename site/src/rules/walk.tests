@@ -50,6 +50,7 @@ test "a press costs nothing in the middle of a high step, and does nothing once 
   var walk = Walk(small_field(), 2)
   expect walk.step_high()
   go(edit walk, north, 3)
+  expect walk.high_strides_left() == 1
   expect not walk.step_high() and walk.high_steps_left() == 1
   go(edit walk, north, 1)
   expect walk.step_high()

@@ -1,0 +1,46 @@
+// Ways for a page test to play, and to look at the canvas.
+import test_tabs { BrowserTab, TestColor, becomes_true, css, open_tab, wait }
+import ./rules/geometry { Point }
+import ./rules/layout { field_width }
+
+pub const canvas = "#field"
+
+pub fn open_at(address: Str) -> BrowserTab {
+  tab = open_tab(address)
+  tab.set_frame_rate(10)
+  tab
+}
+
+pub fn wait_for_the_dark(tab: BrowserTab) {
+  expect becomes_true(10s, () => tab.is_enabled("Step high"))
+}
+
+// Opens the campsite that a link names, and waits for its light to go out.
+pub fn open_in_the_dark(address: Str) -> BrowserTab {
+  tab = open_at(address)
+  tab.click("Switch on the flashlight")
+  wait_for_the_dark(tab)
+  tab
+}
+
+// Taps a key for each stride, and waits long enough for a high one.
+pub fn walk(tab: BrowserTab, key: Str, strides: Int) {
+  for _ in 0..strides {
+    tab.press(key)
+    wait(500ms)
+  }
+}
+
+// How many of the screen's pixels there are to a centimeter of the field.
+pub fn scale_of(tab: BrowserTab) -> F64 { tab.bounding_box(css(canvas)).width / F64(field_width) }
+
+pub fn color_at(tab: BrowserTab, point: Point) -> TestColor {
+  scale = scale_of(tab)
+  tab.color_at(css(canvas), F64(point.x) * scale, F64(point.y) * scale)
+}
+
+pub fn is_black(color: TestColor) -> Bool { (color.r, color.g, color.b) == (6, 8, 18) }
+
+// On this campsite the camper starts at (120, 732), and bed is 40 strides due east. Tomasz's rope
+// crosses that line at x = 652.8, in the 18th stride, and Wanjiru's at x = 692.2, in the 20th.
+pub const monday = "/?night=monday&pitch=3"

@@ -1,0 +1,52 @@
+// What the canvas shows from dusk until dawn.
+import browser
+import ../rules/game { Game, bedtime, flicker_time }
+import ../rules/layout { Layout }
+import ./beam { darkness, draw_beam }
+import ./feet { Pose, draw_feet }
+import ./pen { Pen, cover }
+import ./scenery { Scenery }
+
+// A flashlight that plays to and fro over a moonlit field, for the first screen.
+pub fn draw_showpiece(pen: Pen, edit scenery: Scenery, layout: Layout, time: F64) {
+  scenery.draw(pen, layout, :torch)
+  draw_beam(pen, layout.start, ((time / 2200.0).sin() * 42_000.0).to_int_clamped(), 0.8)
+  draw_feet(pen, Pose {
+    start: layout.start,
+    strides: [],
+    motion: :standing,
+    progress: 0.0,
+    high_strides_left: 0,
+  })
+}
+
+pub fn draw_night(pen: Pen, edit scenery: Scenery, game: Game) {
+  if game.phase is :sweeping | :flickering {
+    scenery.draw(pen, game.walk.layout, :torch)
+    draw_beam(pen, game.walk.layout.start, game.sweep.aim, 1.0)
+    if game.phase == :flickering { cover(pen, darkness(dimming(game.time_in_phase))) }
+  } else {
+    cover(pen, darkness(1.0))
+  }
+
+  draw_feet(pen, pose_of(game))
+  if game.phase == :bedtime {
+    cover(pen, darkness(min(2.0 * F64(game.time_in_phase) / F64(bedtime), 1.0)))
+  }
+}
+
+// The bulb sinks, rallies once, and goes out.
+fn dimming(time: Int) -> F64 {
+  share = F64(time) / F64(flicker_time)
+  if share < 0.35 { share * 2.5 } else { min(share * 1.15 - 0.1, 1.0) }
+}
+
+fn pose_of(game: Game) -> Pose {
+  Pose {
+    start: game.walk.layout.start,
+    strides: game.walk.strides,
+    motion: game.motion,
+    progress: min(F64(game.time_in_motion) / F64(max(game.motion.time, 1)), 1.0),
+    high_strides_left: game.walk.high_strides_left(),
+  }
+}

@@ -1,0 +1,29 @@
+// The first screen's panel, which says how to play.
+import icons { Icon }
+import widgets/shortcuts { KeyCaps }
+import ../rules/walk { strides_per_high_step }
+import ../session
+
+pub view Evening() {
+  <section class="panel">
+    <p class="lead">
+      "It’s two in the morning, your bed is across the field, and the flashlight has one sweep left in it."
+    </p>
+    <button class="primary big" autofocus on.click={session.start()}>
+      <Icon name={icons.flashlight}/>"Switch on the flashlight"
+    </button>
+    <ol class="how-to">
+      <li>
+        <strong>"Look hard."</strong> " Find your yellow tent, and the ropes on the way to it."
+      </li>
+      <li>
+        <strong>"Walk in the dark"</strong>
+        " with the arrow keys or WASD, or press and hold where you want to go."
+      </li>
+      <li>
+        <strong>"Step high"</strong> " with " <KeyCaps keys="space"/>
+        " where you expect a rope. It lasts {strides_per_high_step} strides, so begin about two short. You only get a few."
+      </li>
+    </ol>
+  </section>
+}

@@ -1,0 +1,38 @@
+// The panel during a walk. It shows nothing about where anything is.
+import icons { Icon }
+import widgets/shortcuts { KeyCaps }
+import ../rules/game { Game }
+import ../session
+
+pub view NightPanel(game: Game) {
+  live left = game.walk.high_steps_left()
+  live is_dark = game.phase == :dark
+
+  <section class="panel">
+    <div class="allowance">
+      <h2>"{game.night.title} night"</h2>
+      <p id="high-steps-left">"{@left.with_noun("high step", "high steps")} left"</p>
+      <div class="pips" aria-hidden="true">
+        for n in 0..game.walk.allowance {
+          <span class.spent={n >= @left}><Icon name={icons.footprints}/></span>
+        }
+      </div>
+    </div>
+    // A second finger makes no click, so the button acts as it's pressed. A click with no count
+    // comes from a keyboard or a screen reader. It isn't disabled when the high steps run out,
+    // because a disabled button that has the focus can swallow the arrow keys.
+    <button
+      class="primary big step-high"
+      aria-label="Step high"
+      class.spent={@left == 0}
+      disabled={not @is_dark}
+      on.pointerdown={session.step_high()}
+      on.click={if event.click_count == 0 { session.step_high() }}
+    >
+      "Step high" <KeyCaps keys="space"/>
+    </button>
+    <button class="ghost" disabled={not @is_dark} on.click={session.give_up()}>
+      "Give up and sleep on the grass"
+    </button>
+  </section>
+}

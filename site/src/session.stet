@@ -1,0 +1,65 @@
+// The page's state, and everything that can change it.
+import router
+import ./rules/game { Cue, Game }
+import ./rules/geometry { Point }
+import ./rules/links { Pitch }
+import ./rules/nights { Night }
+import ./rules/pitching { pitch }
+import ./rules/steering { Steering }
+import ./rules/sweep { Milliseconds }
+
+// The campsite that a friend's link named, until it's been played or passed over.
+pub var invitation = Pitch.read(router.query("night") else "", router.query("pitch") else "")
+
+pub var chosen_night = @invitation?.night else Night.monday
+
+// There's no game on the first screen.
+pub var game: Game? = none
+
+var steering = Steering()
+
+pub live phase = @game?.phase
+
+pub fn choose(night: Night) {
+  if night != @chosen_night { @invitation = none }
+  @chosen_night = night
+}
+
+pub fn start() {
+  chosen = @invitation else Pitch { night: @chosen_night, seed: Random.below(1_000_000) }
+  @invitation = none
+  @game = Game(chosen.night, pitch(chosen.night, chosen.seed))
+  Window.scroll_into_view("field")
+}
+
+pub fn advance(elapsed: Milliseconds) {
+  if edit @game is some(playing) { _ = playing.advance(elapsed, edit @steering) }
+}
+
+pub fn step_high() {
+  if edit @game is some(playing) { _ = playing.step_high() }
+}
+
+pub fn give_up() {
+  if edit @game is some(playing) { playing.give_up() }
+}
+
+pub fn press_key(key: Str) { @steering.press_key(key) }
+
+pub fn release_key(key: Str) { @steering.release_key(key) }
+
+pub fn press_pointer(point: Point) { @steering.press_pointer(point) }
+
+pub fn move_pointer(point: Point) { @steering.move_pointer(point) }
+
+pub fn release_pointer() { @steering.release_pointer() }
+
+pub fn let_go() { @steering = Steering() }
+
+// A key that's let go in another window is never reported.
+task let_go_on_blur {
+  loop {
+    await Window.wait_for(["blur"])
+    let_go()
+  }
+}

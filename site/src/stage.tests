@@ -1,0 +1,90 @@
+import test_tabs { BrowserTab, css, wait }
+import ./helpers {
+  canvas, color_at, is_black, monday, open_at, open_in_the_dark, scale_of, wait_for_the_dark, walk,
+}
+
+with test_tabs
+
+fn is_rope_colored(tab: BrowserTab, point: Point) -> Bool { color_at(tab, point).b > 170 }
+
+// The leading foot is on the line that the camper walks along, just to one side or the other.
+fn has_foot_at(tab: BrowserTab, x: Int, y: Int) -> Bool {
+  [-12, 12].any(aside => color_at(tab, Point { x: x + 4, y: y + aside }).r > 150)
+}
+
+test "the first screen shows a campsite, but not the one that's about to be played" {
+  tab = open_at(monday)
+  wait(200ms)
+  expect is_rope_colored(
+    tab,
+    showpiece.ropes
+        .map(rope => rope.line.at(0.5))
+        .min_by(it => it.distance_to(Point { x: 900, y: 700 }))
+      else panic("it has ropes"),
+  )
+  expect not is_rope_colored(tab, Point { x: 692, y: 732 })
+}
+
+test "the fastest sweep shows every rope from end to end, and then the dark hides them all" {
+  set_time_limit(120s)
+  ropes = pitch(:sunday, 5).solution.layout.ropes
+  points = ropes.flat_map(rope => [0.1, 0.5, 1.0].map(share => rope.line.at(share)))
+  tab = open_at("/?night=sunday&pitch=5")
+  tab.click("Switch on the flashlight")
+  wait(700ms)
+  var unseen = copy points
+  for _ in 0..16 {
+    wait(300ms)
+    unseen.retain(point => not is_rope_colored(tab, point))
+  }
+
+  expect unseen == []
+  wait_for_the_dark(tab)
+  expect points.all(point => is_black(color_at(tab, point)))
+}
+
+test "the sweep waits while the tab is hidden" {
+  tab = open_at(monday)
+  tab.click("Switch on the flashlight")
+  wait(4300ms)
+  tab.hide()
+  wait(1m)
+  tab.show()
+  wait(100ms)
+  expect is_rope_colored(tab, Point { x: 692, y: 732 })
+}
+
+test "the feet go where the keys send them, and leave no trail in the dark" {
+  tab = open_in_the_dark(monday)
+  expect has_foot_at(tab, 120, 732)
+  walk(tab, "w", 3)
+  walk(tab, "right", 5)
+  expect has_foot_at(tab, 270, 642)
+  expect not has_foot_at(tab, 120, 732) and not has_foot_at(tab, 330, 642)
+}
+
+test "the camper walks to a pointer that's held down, and stops when the touch is interrupted" {
+  tab = open_in_the_dark(monday)
+  scale = scale_of(tab)
+  tab.point_at(css(canvas), 420.0 * scale, 732.0 * scale)
+  tab.pointer_down()
+  wait(4s)
+  tab.pointer_up()
+  expect has_foot_at(tab, 420, 732)
+
+  tab.finger_down(css(canvas), 1400.0 * scale, 732.0 * scale)
+  wait(100ms)
+  tab.cancel_touch()
+  wait(3s)
+  expect has_foot_at(tab, 450, 732) and not has_foot_at(tab, 480, 732)
+}
+
+test "a key that's held when the window is left doesn't keep the camper walking" {
+  tab = open_in_the_dark(monday)
+  tab.key_down("right")
+  wait(100ms)
+  tab.hide()
+  tab.show()
+  wait(3s)
+  expect has_foot_at(tab, 150, 732) and not has_foot_at(tab, 180, 732)
+}
