@@ -39,3 +39,25 @@ test "the button costs one high step however long it's held, and they run out" {
     expect left(tab) == ["0 high steps left"]
   }
 }
+
+test "each stumble wakes the rope's owner, and a high step wakes nobody" {
+  tab = open_in_the_dark(monday)
+  walk(tab, "right", 17)
+  expect tab.texts(css(".awake")) == []
+  walk(tab, "right", 1)
+  expect tab.texts(css(".awake")) == ["Tomasz"]
+  expect tab.texts(css(".speech")) == ["Tomasz: Take the cheese, but spare us."]
+  wait(500ms)
+  walk(tab, "left", 1)
+  expect tab.texts(css(".speech")) == ["Tomasz: AGAIN?"]
+  tab.press("space")
+  wait(500ms)
+  walk(tab, "right", 5)
+  expect tab.texts(css(".awake")) == ["Tomasz ×2"] and tab.count(css(".speech")) == 0
+}
+
+test "the hedge stops the camper, and wakes nobody" {
+  tab = open_in_the_dark(monday)
+  walk(tab, "left", 3)
+  expect tab.is_visible("Prickles. That’s the hedge.") and tab.count(css(".awake")) == 0
+}

@@ -5,6 +5,7 @@ import ./rules/geometry { Point }
 import ./rules/links { Pitch }
 import ./rules/nights { Night }
 import ./rules/pitching { pitch }
+import ./rules/remarks { Remark, remark_on }
 import ./rules/steering { Steering }
 import ./rules/sweep { Milliseconds }
 
@@ -15,6 +16,8 @@ pub var chosen_night = @invitation?.night else Night.monday
 
 // There's no game on the first screen.
 pub var game: Game? = none
+
+pub var remarks: List<Remark> = []
 
 var steering = Steering()
 
@@ -33,7 +36,19 @@ pub fn start() {
 }
 
 pub fn advance(elapsed: Milliseconds) {
-  if edit @game is some(playing) { _ = playing.advance(elapsed, edit @steering) }
+  if edit @game is some(playing) {
+    cues = playing.advance(elapsed, edit @steering)
+    heard = cues.filter_map(cue => remark_on(cue, playing.walk))
+    if not heard.is_empty() { show_remarks(heard) }
+  }
+}
+
+action show_remarks(heard: List<Remark>) {
+  restart if running
+
+  @remarks = heard
+  await sleep(2200ms)
+  @remarks = []
 }
 
 pub fn step_high() {

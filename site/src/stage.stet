@@ -2,6 +2,7 @@
 import browser
 import ./paint/night { draw_night, draw_showpiece }
 import ./paint/scenery { Scenery }
+import ./rules/game { Game }
 import ./rules/geometry { Point }
 import ./rules/layout { field_height, field_width }
 import ./rules/pitching { pitch }
@@ -47,5 +48,38 @@ pub view Stage() {
       on.pointerup={session.release_pointer()}
       on.pointercancel={session.release_pointer()}
     ></canvas>
+    <Remarks/>
+    <p class="caption" role="status">{caption(session.game)}</p>
   </div>
+}
+
+// These go in whichever half of the field the feet aren't in.
+view Remarks() {
+  live is_low = session.game is some(game) and game.walk.position().y < field_height / 2
+
+  <div class="remarks" class.low={@is_low} role="log">
+    if session.phase == some(:dark) {
+      for n, remark in session.remarks key n {
+        if remark.speaker is some(speaker) {
+          <p class="speech"><strong>"{speaker}:"</strong> " {remark.words}"</p>
+        } else {
+          <p class="thought">{remark.words}</p>
+        }
+      }
+    }
+  </div>
+}
+
+fn caption(current: Game?) -> Text {
+  game = current else return "That’s somebody else’s field. Yours is waiting in the dark."
+  match game.phase {
+    :fumbling => "You feel for the switch…"
+    :sweeping => "Find your bed. Remember the ropes."
+    :flickering => "No, no, no…"
+    :dark if game.walk.high_steps_left() == 0 => "That was your last high step. Tread carefully."
+    :dark => "The battery’s dead. Walk home."
+    :bedtime if game.walk.is_home() => "Your own zipper, at last. Good night."
+    :bedtime => "The grass isn’t so bad. Good night."
+    :morning => "Good morning. Here’s what really happened."
+  }
 }

@@ -3,6 +3,7 @@ import icons { Icon }
 import widgets/shortcuts { KeyCaps }
 import ../rules/game { Game }
 import ../session
+import ./sleepers { Sleepers }
 
 pub view NightPanel(game: Game) {
   live left = game.walk.high_steps_left()
@@ -31,6 +32,7 @@ pub view NightPanel(game: Game) {
     >
       "Step high" <KeyCaps keys="space"/>
     </button>
+    <Sleepers walk={game.walk}/>
     <button class="ghost" disabled={not @is_dark} on.click={session.give_up()}>
       "Give up and sleep on the grass"
     </button>
