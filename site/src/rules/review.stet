@@ -1,0 +1,112 @@
+// What the morning reveals about a walk.
+import ./geometry { Point, Segment }
+import ./walk { Walk, strides_per_high_step }
+
+// An ordinary stride that comes this close to a rope, and never crosses it, is a near miss.
+pub const near_miss_reach = 30.0
+
+// A high step is taken to be meant for the nearest rope that was crossed within this much walking.
+const guess_reach = 200.0
+
+// `walked` is how far the camper had gone by then.
+pub data Crossing { stride: Int, rope: Int, point: Point, walked: F64 }
+
+// The middle of a high step is where the player expected a rope. `creep` is how much further on it
+// really was, in centimeters, so it's positive if the rope crept closer in their memory.
+pub data Guess { crossing: Crossing, creep: Int }
+
+// It covers the strides from `first` up to, but not including, `end`.
+pub data HighStep { first: Int, end: Int, middle: Point, is_needless: Bool, guess: Guess? }
+
+// `gap` runs from the camper's path to the rope.
+pub data NearMiss { stride: Int, gap: Segment }
+
+pub data Review {
+  walked: F64,
+  trips: List<Crossing>,
+  high_steps: List<HighStep>,
+  near_misses: List<NearMiss>,
+}
+
+pub fn review(walk: Walk) -> Review {
+  crossings = crossings_of(walk)
+  var near_misses = List<NearMiss>()
+  for rope in walk.layout.ropes { near_misses.append(near_misses_of(walk, rope.line)) }
+  Review {
+    walked: walked_before(walk, walk.strides.size),
+    trips: walk.trips.map(trip => crossing_at(walk, trip.stride, trip.rope)),
+    high_steps: walk.high_steps.map(first => review_high_step(walk, first, crossings)),
+    near_misses,
+  }
+}
+
+pub fn Review.needless_count(self) -> Int { @high_steps.count(step => step.is_needless) }
+
+pub fn Review.creeps(self) -> List<Int> { @high_steps.filter_map(step => step.guess?.creep) }
+
+fn walked_before(walk: Walk, stride: Int) -> F64 {
+  walk.strides[..stride].sum(it => it.path.length())
+}
+
+fn crossings_of(walk: Walk) -> List<Crossing> {
+  var crossings = List<Crossing>()
+  for n, stride in walk.strides {
+    for index, rope in walk.layout.ropes {
+      if rope.line.is_crossed_by(stride.path) { crossings.push(crossing_at(walk, n, index)) }
+    }
+  }
+
+  crossings
+}
+
+fn crossing_at(walk: Walk, stride: Int, rope: Int) -> Crossing {
+  path = walk.strides[stride].path
+  share = walk.layout.ropes[rope].line.share_of_crossing(path)
+  Crossing {
+    stride,
+    rope,
+    point: path.at(share),
+    walked: walked_before(walk, stride) + share * path.length(),
+  }
+}
+
+fn review_high_step(walk: Walk, first: Int, crossings: [Crossing]) -> HighStep {
+  // The walk may have ended before the high step did.
+  end = min(first + strides_per_high_step, walk.strides.size)
+  halfway = min(first + strides_per_high_step / 2, end)
+  HighStep {
+    first,
+    end,
+    middle: if halfway == 0 { walk.layout.start } else { walk.strides[halfway - 1].path.to },
+    is_needless: not crossings.any(crossing => first <= crossing.stride < end),
+    guess: guess_at(walked_before(walk, halfway), crossings),
+  }
+}
+
+fn guess_at(walked: F64, crossings: [Crossing]) -> Guess? {
+  crossing = try crossings.min_by(it => (it.walked - walked).abs())
+  creep = crossing.walked - walked
+  if creep.abs() > guess_reach { return none }
+  Guess { crossing, creep: creep.round().to_int_clamped() }
+}
+
+// The strides from when the camper comes within reach of a rope until they leave it are one brush
+// with it, so creeping along beside a rope is a single near miss.
+fn near_misses_of(walk: Walk, rope: Segment) -> List<NearMiss> {
+  var misses = List<NearMiss>(), brush = List<NearMiss>()
+  for n, stride in walk.strides {
+    gap = stride.path.gap_to(rope)
+    is_near = gap.length() <= near_miss_reach or rope.is_crossed_by(stride.path)
+    if is_near { brush.push(NearMiss { stride: n, gap }) }
+    if is_near and n < walk.strides.size - 1 { continue }
+    if closest_call(walk, rope, brush) is some(miss) { misses.push(miss) }
+    brush.clear()
+  }
+
+  misses
+}
+
+fn closest_call(walk: Walk, rope: Segment, brush: [NearMiss]) -> NearMiss? {
+  if brush.any(it => rope.is_crossed_by(walk.strides[it.stride].path)) { return none }
+  brush.filter(it => not walk.strides[it.stride].is_high).min_by(it => it.gap.length())
+}
