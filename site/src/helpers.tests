@@ -44,3 +44,21 @@ pub fn is_black(color: TestColor) -> Bool { (color.r, color.g, color.b) == (6, 8
 // On this campsite the camper starts at (120, 732), and bed is 40 strides due east. Tomasz's rope
 // crosses that line at x = 652.8, in the 18th stride, and Wanjiru's at x = 692.2, in the 20th.
 pub const monday = "/?night=monday&pitch=3"
+
+// A walk across Monday's campsite with one of everything in it:
+// - a needless high step whose middle is at x = 540, which is 113 cm short of Tomasz's rope
+// - a trip on that rope
+// - a high step whose middle is at x = 720, which clears Wanjiru's rope but is 28 cm beyond it
+// - a near miss of the peg at (1257, 605), from (1230, 612)
+pub fn blunder_home(tab: BrowserTab) {
+  walk(tab, "right", 12)
+  tab.press("space")
+  walk(tab, "right", 6)
+  tab.press("space")
+  wait(500ms)
+  walk(tab, "right", 19)
+  walk(tab, "up", 4)
+  walk(tab, "down", 4)
+  walk(tab, "right", 4)
+  wait(6s)
+}

@@ -6,6 +6,7 @@ import ./rules/links { Pitch }
 import ./rules/nights { Night }
 import ./rules/pitching { pitch }
 import ./rules/remarks { Remark, remark_on }
+import ./rules/review { Review, review }
 import ./rules/steering { Steering }
 import ./rules/sweep { Milliseconds }
 
@@ -16,6 +17,9 @@ pub var chosen_night = @invitation?.night else Night.monday
 
 // There's no game on the first screen.
 pub var game: Game? = none
+
+// This is worked out once, at sunrise.
+pub var morning: Review? = none
 
 pub var remarks: List<Remark> = []
 
@@ -31,6 +35,8 @@ pub fn choose(night: Night) {
 pub fn start() {
   chosen = @invitation else Pitch { night: @chosen_night, seed: Random.below(1_000_000) }
   @invitation = none
+  @morning = none
+  @remarks = []
   @game = Game(chosen.night, pitch(chosen.night, chosen.seed))
   Window.scroll_into_view("field")
 }
@@ -40,6 +46,7 @@ pub fn advance(elapsed: Milliseconds) {
     cues = playing.advance(elapsed, edit @steering)
     heard = cues.filter_map(cue => remark_on(cue, playing.walk))
     if not heard.is_empty() { show_remarks(heard) }
+    if cues.has(:sunrise) { @morning = review(playing.walk) }
   }
 }
 

@@ -1,5 +1,7 @@
 // The canvas, and the loop that keeps it moving.
 import browser
+import ./paint/morning { draw_morning }
+import ./paint/pen { Pen }
 import ./paint/night { draw_night, draw_showpiece }
 import ./paint/scenery { Scenery }
 import ./rules/game { Game }
@@ -21,12 +23,14 @@ fn animate(canvas: HTMLCanvasElement) {
     now = (await Window.next_frame()).round()
     session.advance((now - last_frame).to_int_clamped(0, longest_frame))
     last_frame = now
-    if session.game is some(game) {
-      draw_night(pen, edit scenery, game)
-    } else {
-      draw_showpiece(pen, edit scenery, showpiece, now)
-    }
+    draw(pen, edit scenery, now)
   }
+}
+
+fn draw(pen: Pen, edit scenery: Scenery, now: F64) {
+  game = session.game else return draw_showpiece(pen, edit scenery, showpiece, now)
+  review = session.morning else return draw_night(pen, edit scenery, game)
+  draw_morning(pen, edit scenery, game.walk, review, game.time_in_phase)
 }
 
 fn point_of(event: PointerEvent) -> Point {

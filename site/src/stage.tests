@@ -1,6 +1,7 @@
 import test_tabs { BrowserTab, css, wait }
 import ./helpers {
-  canvas, color_at, is_black, monday, open_at, open_in_the_dark, scale_of, wait_for_the_dark, walk,
+  blunder_home, canvas, color_at, is_black, monday, open_at, open_in_the_dark, scale_of,
+  wait_for_the_dark, walk,
 }
 
 with test_tabs
@@ -87,4 +88,31 @@ test "a key that's held when the window is left doesn't keep the camper walking"
   tab.show()
   wait(3s)
   expect has_foot_at(tab, 150, 732) and not has_foot_at(tab, 180, 732)
+}
+
+fn is_painted(tab: BrowserTab, x: Int, y: Int, color: (Int, Int, Int)) -> Bool {
+  found = color_at(tab, Point { x, y })
+  (found.r, found.g, found.b) == color
+}
+
+test "the morning's map marks each thing where it happened" {
+  set_time_limit(120s)
+  tab = open_in_the_dark(monday)
+  blunder_home(tab)
+  footprint = (39, 64, 31)
+  expect is_painted(tab, 154, 744, footprint) and not is_painted(tab, 154, 800, footprint)
+
+  // These are the trip, the needless high step, the good one and the near miss.
+  expect is_painted(tab, 653, 732, (224, 49, 39))
+  expect is_painted(tab, 490, 758, (185, 138, 245))
+  expect is_painted(tab, 770, 706, (255, 224, 102))
+  expect is_painted(tab, 1244, 576, (255, 140, 26))
+
+  // The remembered rope crosses the path at x = 540, and is tied to the real one.
+  expect is_painted(tab, 575, 732, (22, 89, 201))
+  expect color_at(tab, Point { x: 540, y: 732 }).b > 190
+
+  // The ropes are where the flashlight showed them.
+  expect is_rope_colored(tab, Point { x: 750, y: 577 })
+    and is_rope_colored(tab, Point { x: 775, y: 872 })
 }

@@ -1,0 +1,71 @@
+// The marks on the morning's map. Their colors are repeated in style.css, for the report's key.
+import browser
+import math { tau }
+import ../rules/geometry { Point, Segment }
+import ../rules/layout { field_height, field_width }
+import ../rules/review { Guess, HighStep, NearMiss }
+import ../rules/verdict { drift_of }
+import ../rules/walk { Walk }
+import ./pen { Pen, disc, label, polygon, polyline, rule, stroke_with }
+
+const trip_red = "#e03127"
+const cleared_yellow = "#ffe066"
+const needless_violet = "#b98af5"
+const near_miss_orange = "#ff8c1a"
+const memory_blue = "#1659c9"
+
+// A remembered rope is drawn this far to each side of the camper's path.
+const ghost_reach = 85.0
+
+pub fn draw_trip(pen: Pen, point: Point) {
+  polygon(pen, burst(point, 36.0), "white")
+  polygon(pen, burst(point, 28.0), trip_red)
+}
+
+fn burst(center: Point, radius: F64) -> List<Point> {
+  List.filled_by(16, n => {
+    (angle, reach) = (F64(n) * tau / 16.0, if n % 2 == 0 { radius } else { radius * 0.55 })
+    center.plus(Point.nearest(angle.cos() * reach, angle.sin() * reach))
+  })
+}
+
+pub fn draw_near_miss(pen: Pen, miss: NearMiss) {
+  center = miss.gap.at(0.5)
+  pen.begin_path()
+  pen.arc(center.x, center.y, 32, 0, tau)
+  stroke_with(pen, 13.0, "white")
+  stroke_with(pen, 8.0, near_miss_orange)
+}
+
+// A band under the footprints of a high step.
+pub fn draw_high_step(pen: Pen, walk: Walk, step: HighStep) {
+  color = if step.is_needless { needless_violet } else { cleared_yellow }
+  disc(pen, step.middle, 33.0, color)
+  polyline(pen, walk.strides[step.first..step.end].flat_map(it => [it.path.from, it.path.to]), 66.0, color)
+}
+
+// A piece of the rope, moved to where the player expected it, and tied to where it really was.
+pub fn draw_remembered_rope(pen: Pen, rope: Segment, expected: Point, guess: Guess) {
+  share = ghost_reach / rope.length()
+  half = rope.at(share).minus(rope.from)
+  ghost = Segment { from: expected.minus(half), to: expected.plus(half) }
+  rule(pen, ghost, 13.0, "rgb(255 255 255 / 0.7)")
+  pen.set_line_dash([12, 13])
+  rule(pen, ghost, 7.0, memory_blue)
+  pen.set_line_dash(List<F64>())
+  rule(pen, Segment { from: expected, to: guess.crossing.point }, 4.0, memory_blue)
+  disc(pen, guess.crossing.point, 7.0, memory_blue)
+}
+
+// The tags go above and below the path by turns, so that neighbors don't cover each other.
+pub fn draw_creep_tag(pen: Pen, expected: Point, creep: Int, is_above: Bool) {
+  words = match drift_of([creep]) {
+    :closer(distance) => "{distance} cm closer"
+    :further(distance) => "{distance} cm further"
+    else => "spot on"
+  }
+
+  x = expected.x.clamp(140, field_width - 140)
+  y = (expected.y + if is_above { -112 } else { 112 }).clamp(30, field_height - 30)
+  label(pen, words, Point { x, y }, 28.0, "white", memory_blue)
+}
