@@ -24,6 +24,8 @@
   background: #0b0e1c;
 }
 
+.game.light { color: #33291c; background: #fbf1dc; transition: background-color 1.2s, color 0.4s; }
+
 .game > header { grid-area: header; display: flex; align-items: center; gap: 0.25rem; }
 .game h1 { margin: 0 auto 0 0; font-size: 1.6rem; }
 
@@ -61,3 +63,30 @@ canvas { scroll-margin: 4rem; touch-action: none; user-select: none; -webkit-use
 .sleepers path { fill: none; stroke: #161a2c; stroke-width: 2; stroke-linecap: round; }
 .sleepers .awake { color: #ffb3a3; }
 .sleepers .awake svg { opacity: 1; animation: pop 0.3s ease-out; }
+
+.stars { display: inline-flex; gap: 0.1em; }
+.stars span { display: flex; opacity: 0.3; }
+.stars .earned { color: #e09a0b; opacity: 1; }
+.stars .earned svg { fill: currentColor; }
+
+.light .panel { gap: 0.9rem; animation: dawn 1.2s ease-in; }
+@keyframes dawn { from { opacity: 0; } }
+.verdict { display: grid; gap: 0.2rem; outline: none; }
+.verdict h2 { font: bold 1.75rem/1.15 var(--font-heading); }
+.eyebrow { display: flex; justify-content: space-between; align-items: center; color: #75644a; }
+.eyebrow .stars { font-size: 1.35rem; }
+
+/* Each figure has the mark that stands for it on the map. */
+.tally { display: grid; grid-template-columns: auto auto; gap: 0.5rem 0.6rem; padding: 0; list-style: none; }
+.tally li { display: flex; align-items: center; gap: 0.45rem; margin: 0; }
+.tally li::before { content: ""; flex: none; box-sizing: border-box; width: 1.25rem; height: 1.25rem; border-radius: 50%; }
+.tally .trip::before { background: #e03127; clip-path: polygon(50% 0, 61% 25%, 85% 15%, 75% 39%, 100% 50%, 75% 61%, 85% 85%, 61% 75%, 50% 100%, 39% 75%, 15% 85%, 25% 61%, 0 50%, 25% 39%, 15% 15%, 39% 25%); }
+.tally .near-miss::before { border: 4px solid #ff8c1a; }
+.tally .cleared::before { background: #ffe066; border: 1px solid #c9a416; }
+.tally .needless::before { background: #b98af5; }
+
+.memory { display: grid; gap: 0.2rem; padding: 0.8rem 1rem; border-radius: var(--radius); background: #fffaf0; box-shadow: 0 1px 3px #6b4e1a26; }
+.memory h3 { margin: 0; font-size: 1.1rem; color: #1659c9; }
+.gauge { position: relative; height: 1.7rem; margin-top: 0.4rem; background: linear-gradient(#33291c 0 0) center / 3px 100% no-repeat, linear-gradient(#d9ccb2 0 0) center / 100% 2px no-repeat; }
+.gauge i { position: absolute; top: 50%; width: 0.9rem; height: 0.9rem; translate: -50% -50%; border-radius: 50%; background: #1659c9d0; }
+.gauge-words { display: flex; justify-content: space-between; font-size: 0.78rem; color: #75644a; }

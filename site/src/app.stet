@@ -1,4 +1,5 @@
 import ./panels/evening { Evening }
+import ./panels/morning { Morning }
 import ./panels/night { NightPanel }
 import ./rules/steering { steers }
 import ./session
@@ -21,11 +22,27 @@ fn hear_key(event: KeyEvent) {
 }
 
 view Page() {
-  <main class="game dark" on.keydown={hear_key(event)} on.keyup={session.release_key(event.code)}>
+  <main
+    class="game {if session.morning is none { "dark" } else { "light" }}"
+    on.keydown={hear_key(event)}
+    on.keyup={session.release_key(event.code)}
+  >
     <header>
       <h1>"Back to the Tent"</h1>
     </header>
     <Stage/>
-    if session.game is some(game) { <NightPanel game={game}/> } else { <Evening/> }
+    <Panel/>
   </main>
+}
+
+view Panel() {
+  if session.game is some(game) {
+    if session.morning is some(review) {
+      <Morning game={game} review={review}/>
+    } else {
+      <NightPanel game={game}/>
+    }
+  } else {
+    <Evening/>
+  }
 }

@@ -41,7 +41,7 @@ pub fn color_at(tab: BrowserTab, point: Point) -> TestColor {
 
 pub fn is_black(color: TestColor) -> Bool { (color.r, color.g, color.b) == (6, 8, 18) }
 
-// On this campsite the camper starts at (120, 732), and bed is 40 strides due east. Tomasz's rope
+// On this campsite the camper starts at (120, 732), and bed is 41 strides due east. Tomasz's rope
 // crosses that line at x = 652.8, in the 18th stride, and Wanjiru's at x = 692.2, in the 20th.
 pub const monday = "/?night=monday&pitch=3"
 

@@ -21,6 +21,7 @@ pub var game: Game? = none
 // This is worked out once, at sunrise.
 pub var morning: Review? = none
 
+pub var shows_route = false
 pub var remarks: List<Remark> = []
 
 var steering = Steering()
@@ -36,6 +37,7 @@ pub fn start() {
   chosen = @invitation else Pitch { night: @chosen_night, seed: Random.below(1_000_000) }
   @invitation = none
   @morning = none
+  @shows_route = false
   @remarks = []
   @game = Game(chosen.night, pitch(chosen.night, chosen.seed))
   Window.scroll_into_view("field")
@@ -65,6 +67,8 @@ pub fn step_high() {
 pub fn give_up() {
   if edit @game is some(playing) { playing.give_up() }
 }
+
+pub fn show_route(is_shown: Bool) { @shows_route = is_shown }
 
 pub fn press_key(key: Str) { @steering.press_key(key) }
 

@@ -1,6 +1,6 @@
 // The canvas, and the loop that keeps it moving.
 import browser
-import ./paint/morning { draw_morning }
+import ./paint/morning { draw_morning, draw_route }
 import ./paint/pen { Pen }
 import ./paint/night { draw_night, draw_showpiece }
 import ./paint/scenery { Scenery }
@@ -31,6 +31,7 @@ fn draw(pen: Pen, edit scenery: Scenery, now: F64) {
   game = session.game else return draw_showpiece(pen, edit scenery, showpiece, now)
   review = session.morning else return draw_night(pen, edit scenery, game)
   draw_morning(pen, edit scenery, game.walk, review, game.time_in_phase)
+  if session.shows_route { draw_route(pen, game.campsite.solution) }
 }
 
 fn point_of(event: PointerEvent) -> Point {

@@ -83,7 +83,7 @@ test "the camper walks to a pointer that's held down, and stops when the touch i
 test "a key that's held when the window is left doesn't keep the camper walking" {
   tab = open_in_the_dark(monday)
   tab.key_down("right")
-  wait(100ms)
+  wait(200ms)
   tab.hide()
   tab.show()
   wait(3s)

@@ -41,7 +41,12 @@ pub fn draw_near_miss(pen: Pen, miss: NearMiss) {
 pub fn draw_high_step(pen: Pen, walk: Walk, step: HighStep) {
   color = if step.is_needless { needless_violet } else { cleared_yellow }
   disc(pen, step.middle, 33.0, color)
-  polyline(pen, walk.strides[step.first..step.end].flat_map(it => [it.path.from, it.path.to]), 66.0, color)
+  polyline(
+    pen,
+    walk.strides[step.first..step.end].flat_map(it => [it.path.from, it.path.to]),
+    66.0,
+    color,
+  )
 }
 
 // A piece of the rope, moved to where the player expected it, and tied to where it really was.

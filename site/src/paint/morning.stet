@@ -6,7 +6,7 @@ import ../rules/walk { Walk }
 import ./beam { darkness }
 import ./feet { draw_foot, footprint }
 import ./marks
-import ./pen { Pen, cover, fill_field, label }
+import ./pen { Pen, cover, disc, fill_field, label, rule }
 import ./scenery { Scenery }
 import ./tents { draw_ropes }
 
@@ -46,7 +46,9 @@ fn draw_trail(pen: Pen, walk: Walk, review: Review, shown: Int) {
 
   // A band would hide the very rope that it cleared.
   draw_ropes(pen, walk.layout.ropes)
-  for n in -2..shown { draw_foot(pen, footprint(walk.layout.start, walk.strides, n), 0.85, "#27401f") }
+  for n in -2..shown {
+    draw_foot(pen, footprint(walk.layout.start, walk.strides, n), 0.85, "#27401f")
+  }
 }
 
 fn draw_names(pen: Pen, walk: Walk, shown: Int) {
@@ -54,7 +56,14 @@ fn draw_names(pen: Pen, walk: Walk, shown: Int) {
     if walk.trips.any(trip => trip.stride < shown and walk.tent_woken_by(trip) == index) {
       label(pen, "{tent.sleeper}!", tent.center, 28.0, "white", "#b3241c")
     } else {
-      label(pen, if index == 0 { "BED" } else { "zzz" }, tent.center, 26.0, "#3b3350", "rgb(255 255 255 / 0.8)")
+      label(
+        pen,
+        if index == 0 { "BED" } else { "zzz" },
+        tent.center,
+        26.0,
+        "#3b3350",
+        "rgb(255 255 255 / 0.8)",
+      )
     }
   }
 }
@@ -73,5 +82,24 @@ fn draw_mishaps(pen: Pen, walk: Walk, review: Review, shown: Int) {
 
   for trip in review.trips {
     if trip.stride < shown { marks.draw_trip(pen, trip.point) }
+  }
+}
+
+// The verified route is a dotted line, which turns solid for its high steps.
+pub fn draw_route(pen: Pen, solution: Walk) {
+  for stride in solution.strides {
+    if stride.is_high {
+      rule(pen, stride.path, 30.0, "#123b4a")
+    } else {
+      disc(pen, stride.path.to, 10.0, "#123b4a")
+    }
+  }
+
+  for stride in solution.strides {
+    if stride.is_high {
+      rule(pen, stride.path, 22.0, "#7ff5ea")
+    } else {
+      disc(pen, stride.path.to, 7.0, "#7ff5ea")
+    }
   }
 }

@@ -15,6 +15,7 @@ pub type Phase = fumbling | sweeping | flickering | dark | bedtime | morning
 // What the camper is in the middle of. They can't take another stride until it's over.
 pub table Motion | time: Int {
   standing       | 0
+  leaning        | 60
   striding       | 240
   high_striding  | 320
   stumbling      | 900
@@ -60,14 +61,7 @@ pub fn Game.advance(edit self, elapsed: Milliseconds, edit steering: Steering) -
 
   @time_in_phase += elapsed
   @time_in_motion += elapsed
-  if @phase == :dark {
-    return if @time_in_motion < @motion.time {
-      []
-    } else {
-      @move(steering.take_pace(@walk.position()))
-    }
-  }
-
+  if @phase == :dark { return @feel_the_way(edit steering) }
   steering.forget_taps()
   if @next_phase() is some((phase, cue)) {
     @enter(phase)
@@ -111,18 +105,29 @@ fn Game.enter(edit self, phase: Phase) {
   @time_in_phase = 0
 }
 
-fn Game.move(edit self, wish: Pace?) -> List<Cue> {
+fn Game.feel_the_way(edit self, edit steering: Steering) -> List<Cue> {
   proved require @phase == :dark
 
+  if @time_in_motion < @motion.time { return [] }
   if @walk.is_home() {
     @enter(:bedtime)
     return [:home]
   }
 
-  pace = wish else {
-    @begin(:standing)
+  // Nobody presses two keys at quite the same moment. Leaning before the first stride leaves time
+  // for the second, so that a diagonal doesn't begin with a straight stride.
+  if @motion == :standing {
+    if steering.pace(@walk.position()) is not none { @begin(:leaning) }
     return []
   }
+
+  if steering.take_pace(@walk.position()) is some(pace) { return @stride(pace) }
+  @begin(:standing)
+  []
+}
+
+fn Game.stride(edit self, pace: Pace) -> List<Cue> {
+  proved require @phase == :dark
 
   (trips_before, is_high) = (@walk.trips.size, @walk.is_stepping_high())
   if @walk.stride(pace) is some(obstacle) {

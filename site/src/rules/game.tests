@@ -57,3 +57,15 @@ test "giving up brings the morning, and the camper stays where they lay down" {
   expect play(edit game, edit steering, 2000) == [:sunrise]
   expect game.walk.strides.is_empty() and not game.step_high()
 }
+
+test "two keys that are pressed a moment apart make one diagonal stride" {
+  var game = game_in_the_dark(), steering = Steering()
+  for key in ["ArrowRight", "ArrowDown"] {
+    steering.press_key(key)
+    _ = play(edit game, edit steering, 40)
+  }
+
+  for key in ["ArrowRight", "ArrowDown"] { steering.release_key(key) }
+  _ = play(edit game, edit steering, 1000)
+  expect (game.walk.position().x, game.walk.position().y) == (120, 620)
+}

@@ -52,11 +52,16 @@ pub fn Steering.forget_taps(edit self) {
 }
 
 // The stride that the player is asking for, if any. Keys win over the pointer.
+pub fn Steering.pace(self, position: Point) -> Pace? {
+  if @heading() is some(direction) { return direction.pace() }
+  pace_toward(position, @held_point else try @tapped_point)
+}
+
+// The same, but it uses up any taps.
 pub fn Steering.take_pace(edit self, position: Point) -> Pace? {
-  heading = @heading()
-  target = if @held_point is none { @tapped_point } else { @held_point }
+  pace = @pace(position)
   @forget_taps()
-  if heading is some(direction) { direction.pace() } else { pace_toward(position, try target) }
+  pace
 }
 
 fn Steering.heading(self) -> Direction? {

@@ -29,7 +29,11 @@ pub fn drift_of(creeps: [Int]) -> Drift {
   mean = (F64(creeps.sum()) / F64(creeps.size)).round().to_int_clamped()
   if mean > steady_reach { return :closer(mean) }
   if mean < -steady_reach { return :further(-mean) }
-  if creeps.sum(creep => creep.abs()) >= scattered_reach * creeps.size { :scattered } else { :steady }
+  if creeps.sum(creep => creep.abs()) >= scattered_reach * creeps.size {
+    :scattered
+  } else {
+    :steady
+  }
 }
 
 expect drift_of([]) == :unknown

@@ -143,4 +143,6 @@ fn trips_on(layout: Layout, path: Segment, stride: Int) -> List<Trip> {
 // Each trip wakes whoever sleeps in the tent that its rope holds down.
 pub fn Walk.tent_woken_by(self, trip: Trip) -> Int { @layout.ropes[trip.rope].tent }
 
-pub fn Walk.times_woken(self, tent: Int) -> Int { @trips.count(trip => @tent_woken_by(trip) == tent) }
+pub fn Walk.times_woken(self, tent: Int) -> Int {
+  @trips.count(trip => @tent_woken_by(trip) == tent)
+}

@@ -1,0 +1,63 @@
+// The sentences of the morning's report.
+import ./review { Review }
+import ./verdict { Drift, Stars }
+import ./walk { Walk }
+
+pub table headline(stars: Stars) -> Str {
+  0 => "You slept on the grass"
+  1 => "Home, but not quietly"
+  2 => "Nobody heard a thing"
+  3 => "Like a ghost"
+}
+
+pub fn story(walk: Walk, review: Review) -> Text {
+  meters = (review.walked / 100.0).to_fixed(1)
+  woken = who_woke(walk)
+  if woken.is_empty() and walk.is_home() and review.needless_count() > 0 {
+    return "You walked {meters} m and woke nobody. Waste no high steps for the third star."
+  }
+
+  "You walked {meters} m and woke {listed(woken)}."
+}
+
+fn who_woke(walk: Walk) -> List<Text> {
+  var names = List<Text>()
+  for index, tent in walk.layout.tents {
+    name = if index == 0 { "{tent.sleeper} the dog" } else { tent.sleeper }
+    match walk.times_woken(index) {
+      0 => continue
+      1 => names.push(name)
+      2 => names.push("{name} twice")
+      times => names.push("{name} {times} times")
+    }
+  }
+
+  names
+}
+
+fn listed(names: [Text]) -> Text {
+  last = names.last() else return "nobody"
+  if names.size == 1 { last } else { "{names[..names.size - 1].join(", ")} and {last}" }
+}
+
+pub table memory_headline(drift: Drift) -> Str {
+  :unknown    => "No ropes to measure"
+  :steady     => "The ropes stayed put"
+  :scattered  => "The ropes wandered both ways"
+  :closer(_)  => "The ropes crept closer"
+  :further(_) => "The ropes slipped away"
+}
+
+pub fn memory_story(drift: Drift) -> Text {
+  match drift {
+    :unknown =>
+      "Step high near a rope that you cross, and the morning shows where you thought it was."
+    :steady => "You remembered them just about where they were."
+    :scattered => "You expected some too soon, and some too late."
+    :closer(distance) => "On average, you expected them {distance} cm too soon."
+    :further(distance) => "On average, you expected them {distance} cm too late."
+  }
+}
+
+expect listed([]) == "nobody" and listed(["Olaf"]) == "Olaf"
+expect listed(["Olaf", "Dev twice", "Yuki"]) == "Olaf, Dev twice and Yuki"
