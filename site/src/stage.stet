@@ -1,6 +1,6 @@
 // The canvas, and the loop that keeps it moving.
 import browser
-import ./paint/morning { draw_morning, draw_route }
+import ./paint/morning { draw_morning, draw_solution }
 import ./paint/pen { Pen }
 import ./paint/night { draw_night, draw_showpiece }
 import ./paint/scenery { Scenery }
@@ -30,8 +30,11 @@ fn animate(canvas: HTMLCanvasElement) {
 fn draw(pen: Pen, edit scenery: Scenery, now: F64) {
   game = session.game else return draw_showpiece(pen, edit scenery, showpiece, now)
   review = session.morning else return draw_night(pen, edit scenery, game)
-  draw_morning(pen, edit scenery, game.walk, review, game.time_in_phase)
-  if session.shows_route { draw_route(pen, game.campsite.solution) }
+  if session.shows_route {
+    draw_solution(pen, edit scenery, game.walk, game.campsite.solution)
+  } else {
+    draw_morning(pen, edit scenery, game.walk, review, game.time_in_phase)
+  }
 }
 
 fn point_of(event: PointerEvent) -> Point {

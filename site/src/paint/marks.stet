@@ -2,7 +2,6 @@
 import browser
 import math { tau }
 import ../rules/geometry { Point, Segment }
-import ../rules/layout { field_height, field_width }
 import ../rules/review { Guess, HighStep, NearMiss }
 import ../rules/verdict { drift_of }
 import ../rules/walk { Walk }
@@ -62,15 +61,16 @@ pub fn draw_remembered_rope(pen: Pen, rope: Segment, expected: Point, guess: Gue
   disc(pen, guess.crossing.point, 7.0, memory_blue)
 }
 
-// The tags go above and below the path by turns, so that neighbors don't cover each other.
-pub fn draw_creep_tag(pen: Pen, expected: Point, creep: Int, is_above: Bool) {
+pub fn draw_creep_tag(pen: Pen, spot: Point, creep: Int) {
   words = match drift_of([creep]) {
     :closer(distance) => "{distance} cm closer"
     :further(distance) => "{distance} cm further"
     else => "spot on"
   }
 
-  x = expected.x.clamp(140, field_width - 140)
-  y = (expected.y + if is_above { -112 } else { 112 }).clamp(30, field_height - 30)
-  label(pen, words, Point { x, y }, 28.0, "white", memory_blue)
+  label(pen, words, spot, 28.0, "white", memory_blue)
+}
+
+pub fn draw_tag_string(pen: Pen, from: Point, to: Point) {
+  rule(pen, Segment { from, to }, 2.5, "rgb(255 255 255 / 0.75)")
 }

@@ -8,14 +8,12 @@ import ./feet { draw_foot, footprint }
 import ./marks
 import ./pen { Pen, cover, disc, fill_field, label, rule }
 import ./scenery { Scenery }
+import ./tags { spot_for_tag, tag_at }
 import ./tents { draw_ropes }
 
 const dawn_time = 1200
 const time_per_stride = 45
 const longest_replay = 4000
-
-// By this time in the morning, the picture has stopped changing.
-pub const settling_time = dawn_time + longest_replay
 
 pub fn draw_morning(pen: Pen, edit scenery: Scenery, walk: Walk, review: Review, time: Int) {
   scenery.draw(pen, walk.layout, :sun)
@@ -23,8 +21,9 @@ pub fn draw_morning(pen: Pen, edit scenery: Scenery, walk: Walk, review: Review,
   replay_time = (walk.strides.size * time_per_stride).clamp(1, longest_replay)
   shown = (time - dawn_time).clamp(0, replay_time) * walk.strides.size / replay_time
   draw_trail(pen, walk, review, shown)
+  draw_memories(pen, walk, review, shown)
   draw_names(pen, walk, shown)
-  draw_mishaps(pen, walk, review, shown)
+  draw_mishaps(pen, review, shown)
   if shown == walk.strides.size and not walk.is_home() {
     label(pen, "You, zzz", walk.position(), 28.0, "white", "#3b3350")
   }
@@ -46,8 +45,12 @@ fn draw_trail(pen: Pen, walk: Walk, review: Review, shown: Int) {
 
   // A band would hide the very rope that it cleared.
   draw_ropes(pen, walk.layout.ropes)
+  draw_footprints(pen, walk, shown, "#27401f")
+}
+
+fn draw_footprints(pen: Pen, walk: Walk, shown: Int, color: Str) {
   for n in -2..shown {
-    draw_foot(pen, footprint(walk.layout.start, walk.strides, n), 0.85, "#27401f")
+    draw_foot(pen, footprint(walk.layout.start, walk.strides, n), 0.85, color)
   }
 }
 
@@ -68,14 +71,21 @@ fn draw_names(pen: Pen, walk: Walk, shown: Int) {
   }
 }
 
-fn draw_mishaps(pen: Pen, walk: Walk, review: Review, shown: Int) {
-  for n, step in review.high_steps {
+fn draw_memories(pen: Pen, walk: Walk, review: Review, shown: Int) {
+  var busy = walk.layout.tents.map(tent => tent.center) + walk.strides.map(stride => stride.path.to)
+  if not walk.is_home() { busy.extend(tag_at(walk.position())) }
+  for step in review.high_steps {
     guess = step.guess else continue
-    if step.end > shown { continue }
+    if step.end > shown { break }
+    spot = spot_for_tag(step.middle, busy)
+    busy.extend(tag_at(spot))
+    marks.draw_tag_string(pen, step.middle, spot)
     marks.draw_remembered_rope(pen, walk.layout.ropes[guess.crossing.rope].line, step.middle, guess)
-    marks.draw_creep_tag(pen, step.middle, guess.creep, n % 2 == 0)
+    marks.draw_creep_tag(pen, spot, guess.creep)
   }
+}
 
+fn draw_mishaps(pen: Pen, review: Review, shown: Int) {
   for miss in review.near_misses {
     if miss.stride < shown { marks.draw_near_miss(pen, miss) }
   }
@@ -85,21 +95,22 @@ fn draw_mishaps(pen: Pen, walk: Walk, review: Review, shown: Int) {
   }
 }
 
-// The verified route is a dotted line, which turns solid for its high steps.
-pub fn draw_route(pen: Pen, solution: Walk) {
-  for stride in solution.strides {
-    if stride.is_high {
-      rule(pen, stride.path, 30.0, "#123b4a")
-    } else {
-      disc(pen, stride.path.to, 10.0, "#123b4a")
-    }
-  }
+// The verified route takes the place of the marks, and the player's own footprints fade behind it.
+pub fn draw_solution(pen: Pen, edit scenery: Scenery, walk: Walk, solution: Walk) {
+  scenery.draw(pen, walk.layout, :sun)
+  draw_sunshine(pen)
+  draw_footprints(pen, walk, walk.strides.size, "#587d46")
+  draw_route(pen, solution, 5.0, "#123b4a")
+  draw_route(pen, solution, 0.0, "#7ff5ea")
+}
 
+// It's a dotted line, which turns solid for a high step.
+fn draw_route(pen: Pen, solution: Walk, outline: F64, color: Str) {
   for stride in solution.strides {
     if stride.is_high {
-      rule(pen, stride.path, 22.0, "#7ff5ea")
+      rule(pen, stride.path, 22.0 + 2.0 * outline, color)
     } else {
-      disc(pen, stride.path.to, 7.0, "#7ff5ea")
+      disc(pen, stride.path.to, 7.0 + outline, color)
     }
   }
 }
