@@ -4,6 +4,7 @@
 
 :root {
   --radius: 10px;
+  --font-size: 15px;
   --font-heading: "Iowan Old Style", "Palatino Linotype", Georgia, serif;
 }
 
@@ -90,3 +91,12 @@ canvas { scroll-margin: 4rem; touch-action: none; user-select: none; -webkit-use
 .gauge { position: relative; height: 1.7rem; margin-top: 0.4rem; background: linear-gradient(#33291c 0 0) center / 3px 100% no-repeat, linear-gradient(#d9ccb2 0 0) center / 100% 2px no-repeat; }
 .gauge i { position: absolute; top: 50%; width: 0.9rem; height: 0.9rem; translate: -50% -50%; border-radius: 50%; background: #1659c9d0; }
 .gauge-words { display: flex; justify-content: space-between; font-size: 0.78rem; color: #75644a; }
+.memory small { margin-top: 0.2rem; color: #75644a; }
+
+.week { display: grid; gap: 0.5rem; }
+.week p { display: flex; justify-content: space-between; gap: 0.5rem; font-size: 0.85rem; opacity: 0.8; }
+.nights { display: grid; grid-template-columns: repeat(7, 1fr); gap: 0.2rem; }
+.nights button { display: grid; justify-items: center; gap: 0.1rem; min-width: 0; padding: 0.4rem 0; border-radius: 8px; font-size: 0.85rem; background: light-dark(#6b4e1a14, #ffffff0d); }
+.nights button:hover { background: light-dark(#6b4e1a26, #ffffff1f); }
+.nights [aria-pressed="true"] { font-weight: bold; box-shadow: inset 0 0 0 2px #f2b134; }
+.nights .stars svg { width: 0.7rem; height: 0.7rem; }

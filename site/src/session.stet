@@ -1,19 +1,25 @@
 // The page's state, and everything that can change it.
 import router
+import storage
 import ./rules/game { Cue, Game }
 import ./rules/geometry { Point }
 import ./rules/links { Pitch }
+import ./rules/logbook { Logbook }
 import ./rules/nights { Night }
 import ./rules/pitching { pitch }
 import ./rules/remarks { Remark, remark_on }
 import ./rules/review { Review, review }
 import ./rules/steering { Steering }
 import ./rules/sweep { Milliseconds }
+import ./rules/verdict { stars_for }
+import ./rules/walk { Walk }
+
+pub live logbook = storage.slot("logbook", Logbook {})
 
 // The campsite that a friend's link named, until it's been played or passed over.
 pub var invitation = Pitch.read(router.query("night") else "", router.query("pitch") else "")
 
-pub var chosen_night = @invitation?.night else Night.monday
+pub var chosen_night = @invitation?.night else @logbook.value.night_to_play()
 
 // There's no game on the first screen.
 pub var game: Game? = none
@@ -44,12 +50,22 @@ pub fn start() {
 }
 
 pub fn advance(elapsed: Milliseconds) {
-  if edit @game is some(playing) {
-    cues = playing.advance(elapsed, edit @steering)
-    heard = cues.filter_map(cue => remark_on(cue, playing.walk))
-    if not heard.is_empty() { show_remarks(heard) }
-    if cues.has(:sunrise) { @morning = review(playing.walk) }
-  }
+  cues = if edit @game is some(playing) { playing.advance(elapsed, edit @steering) } else { [] }
+  if not cues.is_empty() { react_to(cues) }
+}
+
+fn react_to(cues: [Cue]) {
+  playing = @game else return
+  heard = cues.filter_map(cue => remark_on(cue, playing.walk))
+  if not heard.is_empty() { show_remarks(heard) }
+  if cues.has(:sunrise) { greet_the_morning(playing.night, playing.walk) }
+}
+
+fn greet_the_morning(night: Night, walk: Walk) {
+  findings = review(walk)
+  @logbook.change(it => it.record(night, stars_for(walk, findings), findings.creeps()))
+  @morning = findings
+  if walk.is_home() { @chosen_night = night.next() else night }
 }
 
 action show_remarks(heard: List<Remark>) {

@@ -1,17 +1,14 @@
 // The first screen's panel, which says how to play.
-import icons { Icon }
 import widgets/shortcuts { KeyCaps }
 import ../rules/walk { strides_per_high_step }
-import ../session
+import ./week { Week }
 
 pub view Evening() {
   <section class="panel">
     <p class="lead">
       "It’s two in the morning, your bed is across the field, and the flashlight has one sweep left in it."
     </p>
-    <button class="primary big" autofocus on.click={session.start()}>
-      <Icon name={icons.flashlight}/>"Switch on the flashlight"
-    </button>
+    <Week takes_focus={true}/>
     <ol class="how-to">
       <li>
         <strong>"Look hard."</strong> " Find your yellow tent, and the ropes on the way to it."

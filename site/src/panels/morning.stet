@@ -1,11 +1,11 @@
 // The morning's report, which is also the key to the map.
-import icons { Icon }
 import ../rules/game { Game }
 import ../rules/review { Review }
 import ../rules/verdict { drift_of, stars_for }
-import ../rules/wording { headline, memory_headline, memory_story, story }
+import ../rules/wording { habit, headline, memory_headline, memory_story, story }
 import ../session
 import ./stars { StarRow }
+import ./week { Week }
 
 // The gauge runs this many centimeters each way.
 const gauge_reach = 200
@@ -43,9 +43,7 @@ pub view Morning(game: Game, review: Review) {
       />
       "Show a clean route ({game.campsite.solution.high_steps.size.with_noun("high step", "high steps")})"
     </label>
-    <button class="primary big" on.click={session.start()}>
-      <Icon name={icons.flashlight}/>"Another field"
-    </button>
+    <Week takes_focus={false}/>
   </section>
 }
 
@@ -62,6 +60,9 @@ view Memory(creeps: List<Int>) {
       <div class="gauge-words" aria-hidden="true">
         <span>"closer"</span><span>"the real rope"</span><span>"further"</span>
       </div>
+    }
+    if session.logbook.value.creeps.size > creeps.size and habit(session.logbook.value.creeps.map(it => Int(it))) is some(words) {
+      <small id="habit">{words}</small>
     }
   </div>
 }

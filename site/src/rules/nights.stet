@@ -14,3 +14,6 @@ pub table Night | title: Str | rows: Int | tents_in_row: Int | battery: Millisec
 }
 
 pub fn Night.next(self) -> Night? { Night.all.get(Int(self) + 1) }
+
+// This includes the camper's own.
+pub fn Night.tent_count(self) -> Int { @rows * @tents_in_row + 1 }

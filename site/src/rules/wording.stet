@@ -1,6 +1,6 @@
 // The sentences of the morning's report.
 import ./review { Review }
-import ./verdict { Drift, Stars }
+import ./verdict { Drift, Stars, drift_of }
 import ./walk { Walk }
 
 pub table headline(stars: Stars) -> Str {
@@ -59,5 +59,20 @@ pub fn memory_story(drift: Drift) -> Text {
   }
 }
 
+// One night is a small sample, so this sums up the guesses of many.
+pub fn habit(creeps: [Int]) -> Text? {
+  if creeps.size < 3 { return none }
+  tendency = match drift_of(creeps) {
+    :closer(distance) => "ran {distance} cm too soon"
+    :further(distance) => "ran {distance} cm too late"
+    else => "lean neither way"
+  }
+
+  "Your last {creeps.size} guesses {tendency}."
+}
+
+expect habit([90, 90]) is none
+expect habit([-30, -60, 0]) == "Your last 3 guesses ran 30 cm too late."
+expect habit([-70, 70, 0]) == "Your last 3 guesses lean neither way."
 expect listed([]) == "nobody" and listed(["Olaf"]) == "Olaf"
 expect listed(["Olaf", "Dev twice", "Yuki"]) == "Olaf, Dev twice and Yuki"

@@ -1,0 +1,44 @@
+import test_tabs { BrowserTab, css, wait }
+import ../helpers { monday, open_at, open_in_the_dark, wait_for_the_dark, walk }
+
+with test_tabs
+
+fn forecast(tab: BrowserTab) -> List<Text> { tab.texts(css("#forecast, #total-stars")) }
+
+test "getting home earns stars that outlast a reload, and moves on to the next night" {
+  set_time_limit(120s)
+  tab = open_in_the_dark(monday)
+  walk(tab, "right", 16)
+  tab.press("space")
+  tab.key_down("right")
+  wait(9s)
+  expect forecast(tab) == ["Tuesday: 4 tents, 5 s of light", "3 of 21 stars"]
+  expect tab.attribute(css("[aria-label=Monday] .stars"), "aria-label") == "3 of 3 stars"
+
+  // The key is still down, and the next night starts afresh all the same.
+  tab.click("Switch on the flashlight")
+  tab.key_up("right")
+  expect tab.texts(css("h2")) == ["Tuesday night"] and tab.count(css(".sleepers li")) == 4
+  tab.visit("/")
+  expect forecast(tab) == ["Tuesday: 4 tents, 5 s of light", "3 of 21 stars"]
+}
+
+test "giving up loses no stars, and offers the same night again" {
+  tab = open_at("/")
+  tab.store(:local, "logbook", `{"best": {"monday": 2, "sunday": 1}, "creeps": [60, 10, 50]}`)
+  tab.click("Sunday")
+  expect forecast(tab) == ["Sunday: 10 tents, 4.5 s of light", "3 of 21 stars"]
+  tab.click("Switch on the flashlight")
+  wait_for_the_dark(tab)
+  tab.click("Give up and sleep on the grass")
+  wait(2s)
+  expect forecast(tab) == ["Sunday: 10 tents, 4.5 s of light", "3 of 21 stars"]
+  expect tab.texts(css("#habit")) == ["Your last 3 guesses ran 40 cm too soon."]
+}
+
+test "a logbook that can't be read counts as an empty one" {
+  tab = open_at("/")
+  tab.store(:local, "logbook", `{"best": {"monday": 99}}`)
+  tab.reload()
+  expect forecast(tab) == ["Monday: 3 tents, 7 s of light", "0 of 21 stars"]
+}

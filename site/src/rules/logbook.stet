@@ -1,0 +1,40 @@
+// What's remembered from one visit to the next.
+import json { Json }
+import ./nights { Night }
+import ./verdict { Stars }
+
+const creeps_kept = 50
+
+// Creeps are in centimeters, and none is as much as ten meters.
+pub type Creep = Int where -1000 <= it <= 1000
+
+// `best` goes by a night's name, and `creeps` has the latest last.
+pub data Logbook { best: Map<Text, Stars> = Map(), creeps: List<Creep> = [] }
+
+pub Logbook is Json
+
+pub fn Logbook.stars_on(self, night: Night) -> Stars { @best.get(night.name) else 0 }
+
+pub fn Logbook.total_stars(self) -> Int { Night.all.sum(night => Int(@stars_on(night))) }
+
+// The first night that the player hasn't got home on, or else the one with most left to win.
+pub fn Logbook.night_to_play(self) -> Night { Night.all.min_by(night => @stars_on(night)) else :monday }
+
+pub fn Logbook.record(edit self, night: Night, stars: Stars, creeps: [Int]) {
+  claim @stars_on(night) == max(old @stars_on(night), stars)
+  // A bad night never costs a star that was already won.
+  claim every other: Night { @stars_on(other) >= (old self).stars_on(other) }
+
+  @best[night.name] = max(@stars_on(night), stars)
+  for creep in creeps { @creeps.push(creep) }
+  @creeps.remove_range(0, max(@creeps.size - creeps_kept, 0))
+}
+
+test "the logbook keeps each night's best, and the latest creeps" {
+  var logbook = Logbook {}
+  logbook.record(:monday, 2, List.filled(49, 5))
+  logbook.record(:monday, 1, [7, 8])
+  logbook.record(:wednesday, 3, [])
+  expect logbook.total_stars() == 5 and logbook.night_to_play() == :tuesday
+  expect logbook.creeps.size == 50 and logbook.creeps.last() == 8
+}
