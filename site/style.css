@@ -100,3 +100,5 @@ canvas { scroll-margin: 4rem; touch-action: none; user-select: none; -webkit-use
 .nights button:hover { background: light-dark(#6b4e1a26, #ffffff1f); }
 .nights [aria-pressed="true"] { font-weight: bold; box-shadow: inset 0 0 0 2px #f2b134; }
 .nights .stars svg { width: 0.7rem; height: 0.7rem; }
+
+.extras { display: flex; flex-wrap: wrap; justify-content: space-between; align-items: center; gap: 0.5rem; }

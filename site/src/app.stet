@@ -1,3 +1,4 @@
+import widgets/toasts
 import ./panels/evening { Evening }
 import ./panels/morning { Morning }
 import ./panels/night { NightPanel }
@@ -32,6 +33,7 @@ view Page() {
     </header>
     <Stage/>
     <Panel/>
+    <toasts.ToastList/>
   </main>
 }
 

@@ -16,12 +16,15 @@ import ./rules/walk { Walk }
 
 pub live logbook = storage.slot("logbook", Logbook {})
 
-// The campsite that a friend's link named, until it's been played or passed over.
-pub var invitation = Pitch.read(router.query("night") else "", router.query("pitch") else "")
+// The campsite that a friend's link named, until a night has been played.
+var invitation = Pitch.read(router.query("night") else "", router.query("pitch") else "")
 
 pub var chosen_night = @invitation?.night else @logbook.value.night_to_play()
 
+pub live dare = if @invitation?.night == some(@chosen_night) { @invitation } else { none }
+
 // There's no game on the first screen.
+pub var latest_pitch: Pitch? = none
 pub var game: Game? = none
 
 // This is worked out once, at sunrise.
@@ -34,13 +37,11 @@ var steering = Steering()
 
 pub live phase = @game?.phase
 
-pub fn choose(night: Night) {
-  if night != @chosen_night { @invitation = none }
-  @chosen_night = night
-}
+pub fn choose(night: Night) { @chosen_night = night }
 
 pub fn start() {
-  chosen = @invitation else Pitch { night: @chosen_night, seed: Random.below(1_000_000) }
+  chosen = @dare else Pitch { night: @chosen_night, seed: Random.below(1_000_000) }
+  @latest_pitch = chosen
   @invitation = none
   @morning = none
   @shows_route = false

@@ -88,6 +88,7 @@ fn caption(current: Game?) -> Text {
     :dark => "The battery’s dead. Walk home."
     :bedtime if game.walk.is_home() => "Your own zipper, at last. Good night."
     :bedtime => "The grass isn’t so bad. Good night."
+    :morning if session.shows_route => "This way takes {game.campsite.solution.high_steps.size.with_noun("high step", "high steps")}, and wakes nobody."
     :morning => "Good morning. Here’s what really happened."
   }
 }

@@ -1,6 +1,7 @@
 // The first screen's panel, which says how to play.
 import widgets/shortcuts { KeyCaps }
 import ../rules/walk { strides_per_high_step }
+import ../session
 import ./week { Week }
 
 pub view Evening() {
@@ -8,6 +9,9 @@ pub view Evening() {
     <p class="lead">
       "It’s two in the morning, your bed is across the field, and the flashlight has one sweep left in it."
     </p>
+    if session.dare is not none {
+      <p class="alert primary">"A friend has dared you to walk their field."</p>
+    }
     <Week takes_focus={true}/>
     <ol class="how-to">
       <li>

@@ -4,6 +4,7 @@ import ../rules/review { Review }
 import ../rules/verdict { drift_of, stars_for }
 import ../rules/wording { habit, headline, memory_headline, memory_story, story }
 import ../session
+import ./share { ShareButton }
 import ./stars { StarRow }
 import ./week { Week }
 
@@ -34,15 +35,18 @@ pub view Morning(game: Game, review: Review) {
       </li>
     </ul>
     <Memory creeps={review.creeps()}/>
-    <label class="route">
-      <input
-        type="checkbox"
-        role="switch"
-        checked={session.shows_route}
-        on.change={session.show_route(checked)}
-      />
-      "Show a clean route ({game.campsite.solution.high_steps.size.with_noun("high step", "high steps")})"
-    </label>
+    <div class="extras">
+      <label>
+        <input
+          type="checkbox"
+          role="switch"
+          checked={session.shows_route}
+          on.change={session.show_route(checked)}
+        />
+        "Show a clean route"
+      </label>
+      if session.latest_pitch is some(pitch) { <ShareButton pitch={pitch}/> }
+    </div>
     <Week takes_focus={false}/>
   </section>
 }
@@ -61,7 +65,8 @@ view Memory(creeps: List<Int>) {
         <span>"closer"</span><span>"the real rope"</span><span>"further"</span>
       </div>
     }
-    if session.logbook.value.creeps.size > creeps.size and habit(session.logbook.value.creeps.map(it => Int(it))) is some(words) {
+    if session.logbook.value.creeps.size > creeps.size
+        and habit(session.logbook.value.creeps.map(it => Int(it))) is some(words) {
       <small id="habit">{words}</small>
     }
   </div>

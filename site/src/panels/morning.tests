@@ -44,8 +44,9 @@ test "a camper who gives up gets a report too, and can see the route that they m
 
   on_route = pitch(:monday, 3).solution.strides[30].path.to
   expect color_at(tab, on_route).b < 150
-  tab.click("Show a clean route (1 high step)")
+  tab.click("Show a clean route")
   wait(200ms)
+  expect tab.texts(css(".caption")) == ["This way takes 1 high step, and wakes nobody."]
   expect color_at(tab, on_route).b == 234
 }
 

@@ -18,10 +18,13 @@ pub fn Logbook.stars_on(self, night: Night) -> Stars { @best.get(night.name) els
 pub fn Logbook.total_stars(self) -> Int { Night.all.sum(night => Int(@stars_on(night))) }
 
 // The first night that the player hasn't got home on, or else the one with most left to win.
-pub fn Logbook.night_to_play(self) -> Night { Night.all.min_by(night => @stars_on(night)) else :monday }
+pub fn Logbook.night_to_play(self) -> Night {
+  Night.all.min_by(night => @stars_on(night)) else :monday
+}
 
 pub fn Logbook.record(edit self, night: Night, stars: Stars, creeps: [Int]) {
   claim @stars_on(night) == max(old @stars_on(night), stars)
+
   // A bad night never costs a star that was already won.
   claim every other: Night { @stars_on(other) >= (old self).stars_on(other) }
 
