@@ -1,24 +1,47 @@
+import icons { Icon }
+import widgets/shortcuts
 import widgets/toasts
+import widgets/tooltips
 import ./panels/evening { Evening }
 import ./panels/morning { Morning }
 import ./panels/night { NightPanel }
 import ./rules/steering { steers }
 import ./session
+import ./sound
 import ./stage { Stage }
 
 // Between walks, the arrow keys and Space are left to scroll the page and press its buttons.
 live is_night = session.phase is some(phase) and phase != :morning
 
+type Command = step_high | toggle_sound
+
+live commands = [
+  shortcuts.Command {
+    id: Command.step_high,
+    label: "Step high",
+    keys: if @is_night { "space" } else { "" },
+  },
+  shortcuts.Command { id: Command.toggle_sound, label: "Sound", keys: "m" },
+]
+
+var listener = shortcuts.Listener()
+
 fn hear_key(event: KeyEvent) {
-  // A Mac doesn't report a key that's let go while Command is down.
-  if event.meta { session.let_go() }
-  if not @is_night or event.ctrl or event.meta or event.alt { return }
-  if steers(event.code) {
+  if @listener.press(event, @commands) is some(command) {
+    if not event.repeat { run(command) }
+  } else if event.meta {
+    // A Mac doesn't report a key that's let go while Command is down.
+    session.let_go()
+  } else if @is_night and steers(event.code) and not event.ctrl and not event.alt {
     event.prevent_default()
     session.press_key(event.code)
-  } else if event.code == "Space" {
-    event.prevent_default()
-    if not event.repeat { session.step_high() }
+  }
+}
+
+fn run(command: Command) {
+  match command {
+    :step_high => session.step_high()
+    :toggle_sound => sound.toggle()
   }
 }
 
@@ -30,10 +53,20 @@ view Page() {
   >
     <header>
       <h1>"Back to the Tent"</h1>
+      <button
+        class="ghost icon"
+        aria-label={if sound.is_muted.value { "Turn the sound on" } else { "Turn the sound off" }}
+        data-tip="Sound"
+        data-tip-keys="M"
+        on.click={sound.toggle()}
+      >
+        <Icon name={if sound.is_muted.value { icons.volume_x } else { icons.volume_2 }}/>
+      </button>
     </header>
     <Stage/>
     <Panel/>
     <toasts.ToastList/>
+    <tooltips.Tooltips/>
   </main>
 }
 

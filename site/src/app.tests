@@ -61,3 +61,19 @@ test "the hedge stops the camper, and wakes nobody" {
   walk(tab, "left", 3)
   expect tab.is_visible("Prickles. That’s the hedge.") and tab.count(css(".awake")) == 0
 }
+
+test "the sound can be turned off by its button or by M, and stays off" {
+  tab = open_at("/")
+  tab.click("Turn the sound off")
+  tab.reload()
+  expect tab.is_visible("Turn the sound on")
+  tab.press("m")
+  expect tab.is_visible("Turn the sound off")
+}
+
+test "Space steps high even when another button has the focus" {
+  tab = open_in_the_dark(monday)
+  tab.click("Turn the sound off")
+  tab.press("space")
+  expect left(tab) == ["2 high steps left"] and tab.is_visible("Turn the sound on")
+}

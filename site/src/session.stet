@@ -13,6 +13,7 @@ import ./rules/steering { Steering }
 import ./rules/sweep { Milliseconds }
 import ./rules/verdict { stars_for }
 import ./rules/walk { Walk }
+import ./sound
 
 pub live logbook = storage.slot("logbook", Logbook {})
 
@@ -47,6 +48,7 @@ pub fn start() {
   @shows_route = false
   @remarks = []
   @game = Game(chosen.night, pitch(chosen.night, chosen.seed))
+  sound.wake_up()
   Window.scroll_into_view("field")
 }
 
@@ -57,6 +59,7 @@ pub fn advance(elapsed: Milliseconds) {
 
 fn react_to(cues: [Cue]) {
   playing = @game else return
+  for cue in cues { sound.play(cue) }
   heard = cues.filter_map(cue => remark_on(cue, playing.walk))
   if not heard.is_empty() { show_remarks(heard) }
   if cues.has(:sunrise) { greet_the_morning(playing.night, playing.walk) }
