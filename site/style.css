@@ -30,14 +30,14 @@
 .game > header { grid-area: header; display: flex; align-items: center; gap: 0.25rem; }
 .game h1 { margin: 0 auto 0 0; font-size: 1.6rem; }
 
-.stage { grid-area: stage; position: relative; align-self: start; }
-canvas { display: block; width: 100%; border-radius: 14px; background: #060812; box-shadow: 0 0 0 1px #ffffff1f; }
-canvas { scroll-margin: 4rem; touch-action: none; user-select: none; -webkit-user-select: none; }
+.stage { grid-area: stage; position: sticky; top: 1.25rem; align-self: start; }
+canvas { display: block; width: 100%; border-radius: 14px; background: #060812; box-shadow: 0 0 0 1px #ffffff2b; scroll-margin: 4rem; }
+canvas, .step-high { touch-action: none; user-select: none; -webkit-user-select: none; }
 
 .panel { grid-area: panel; display: flex; flex-direction: column; gap: 1.1rem; min-width: 0; }
 .panel :is(h2, p, ol, ul) { margin: 0; }
-.lead { font: italic 1.15rem/1.45 var(--font-heading); }
-.big { min-height: 3.25rem; font-size: 1.05rem; }
+.lead { font: 1.15rem/1.4 var(--font-heading); }
+.big { min-height: 3.25rem; gap: 0.6rem; font-size: 1.05rem; }
 
 .how-to { display: grid; gap: 0.6rem; padding-left: 1.3rem; color: #b9bdd0; }
 .how-to strong, .how-to ::marker { color: #ffd873; }
@@ -46,7 +46,7 @@ canvas { scroll-margin: 4rem; touch-action: none; user-select: none; -webkit-use
 .pips { display: flex; gap: 0.4rem; }
 .pips span { display: grid; place-items: center; width: 2.4rem; height: 2.4rem; border-radius: 50%; color: #2b1d00; background: #ffd873; transition: 0.3s; }
 .pips .spent { color: #59607d; background: #ffffff10; }
-.step-high { min-height: 4rem; gap: 0.75rem; touch-action: none; user-select: none; -webkit-user-select: none; }
+.step-high { min-height: 4rem; }
 .step-high.spent { color: #9aa0ba; background: #ffffff14; }
 
 .caption { margin: 0.7rem 0 0; font: italic 1.15rem/1.4 var(--font-heading); text-align: center; opacity: 0.85; }
@@ -93,7 +93,7 @@ canvas { scroll-margin: 4rem; touch-action: none; user-select: none; -webkit-use
 .gauge-words { display: flex; justify-content: space-between; font-size: 0.78rem; color: #75644a; }
 .memory small { margin-top: 0.2rem; color: #75644a; }
 
-.week { display: grid; gap: 0.5rem; }
+.week { display: grid; gap: 0.65rem; }
 .week p { display: flex; justify-content: space-between; gap: 0.5rem; font-size: 0.85rem; opacity: 0.8; }
 .nights { display: grid; grid-template-columns: repeat(7, 1fr); gap: 0.2rem; }
 .nights button { display: grid; justify-items: center; gap: 0.1rem; min-width: 0; padding: 0.4rem 0; border-radius: 8px; font-size: 0.85rem; background: light-dark(#6b4e1a14, #ffffff0d); }
@@ -102,3 +102,26 @@ canvas { scroll-margin: 4rem; touch-action: none; user-select: none; -webkit-use
 .nights .stars svg { width: 0.7rem; height: 0.7rem; }
 
 .extras { display: flex; flex-wrap: wrap; justify-content: space-between; align-items: center; gap: 0.5rem; }
+
+/* On an upright screen the panel goes under the field, with the big button near a thumb. */
+@media (max-aspect-ratio: 1 / 1), (max-width: 40rem) {
+  .game {
+    grid-template: "header" auto "stage" auto "panel" 1fr / min(100%, 72dvh);
+    gap: 0.5rem;
+    padding: 0.5rem 0.4rem 1.5rem;
+  }
+
+  .game > header, .panel { padding-inline: 0.6rem; }
+  .game h1 { font-size: 1.35rem; }
+  .stage { position: relative; top: 0; }
+  .caption { margin-top: 0.4rem; font-size: 0.95rem; }
+  .step-high { min-height: 5.5rem; }
+}
+
+@media (hover: none) {
+  .big kbd { display: none; }
+}
+
+@media (prefers-reduced-motion: reduce) {
+  .speech, .sleepers .awake svg { animation: none; }
+}

@@ -1,4 +1,4 @@
-import test_tabs { BrowserTab, css, wait }
+import test_tabs { BrowserTab, css, open_blank_tab, wait }
 import ./helpers { monday, open_at, open_in_the_dark, wait_for_the_dark, walk }
 
 with test_tabs
@@ -76,4 +76,38 @@ test "Space steps high even when another button has the focus" {
   tab.click("Turn the sound off")
   tab.press("space")
   expect left(tab) == ["2 high steps left"] and tab.is_visible("Turn the sound on")
+}
+
+test "on a phone, one finger steers while another steps high, and everything fits" {
+  set_time_limit(120s)
+  tab = open_blank_tab()
+  tab.add_touch_screen()
+  tab.resize(360, 640)
+  tab.set_frame_rate(10)
+  tab.visit(monday)
+  expect not tab.overflows_horizontally(css("html"))
+  tab.tap("Switch on the flashlight")
+  wait_for_the_dark(tab)
+  (field, button) = (tab.bounding_box(css("#field")), tab.bounding_box("Step high"))
+  expect field.y >= 0.0 and button.y + button.height <= 640.0
+
+  scale = field.width / 1600.0
+  tab.finger_down(css("#field"), 600.0 * scale, 732.0 * scale)
+  wait(5s)
+  tab.finger_down("Step high", 20.0, 20.0, finger: 2)
+  tab.finger_up(finger: 2)
+  tab.finger_move(css("#field"), 1410.0 * scale, 740.0 * scale)
+  wait(9s)
+  tab.finger_up()
+  expect tab.texts(css("h2")) == ["Like a ghost"] and not tab.overflows_horizontally(css("html"))
+
+  // The next night's button is a long way down, and its sweep mustn't be missed.
+  tab.tap("Switch on the flashlight")
+  wait(800ms)
+  expect tab.bounding_box(css("#field")).y >= 0.0
+}
+
+test "no amount of clicking about breaks the page" {
+  set_time_limit(120s)
+  open_in_the_dark(monday).run_random_steps(40)
 }

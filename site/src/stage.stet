@@ -28,7 +28,11 @@ fn animate(canvas: HTMLCanvasElement) {
 }
 
 fn draw(pen: Pen, edit scenery: Scenery, now: F64) {
-  game = session.game else return draw_showpiece(pen, edit scenery, showpiece, now)
+  game = session.game else {
+    is_still = Window.matches_media("(prefers-reduced-motion: reduce)")
+    return draw_showpiece(pen, edit scenery, showpiece, if is_still { 0.0 } else { now })
+  }
+
   review = session.morning else return draw_night(pen, edit scenery, game)
   if session.shows_route {
     draw_solution(pen, edit scenery, game.walk, game.campsite.solution)

@@ -80,9 +80,9 @@ pub fn draw_tent_shadow(pen: Pen, tent: Tent, color: Str, offset: fn(Point) -> P
 }
 
 pub fn draw_ropes(pen: Pen, ropes: [Rope]) {
-  for rope in ropes { rule(pen, rope.line, 11.0, "rgb(25 45 25 / 0.4)") }
+  for rope in ropes { rule(pen, rope.line, 12.0, "rgb(25 45 25 / 0.4)") }
   for rope in ropes {
-    rule(pen, rope.line, 5.5, "#fffbea")
+    rule(pen, rope.line, 7.0, "#fffbea")
     disc(pen, rope.line.to, 9.0, "#33271c")
     disc(pen, rope.line.to, 6.0, "#fffbea")
   }

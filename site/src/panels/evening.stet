@@ -23,7 +23,7 @@ pub view Evening() {
       </li>
       <li>
         <strong>"Step high"</strong> " with " <KeyCaps keys="space"/>
-        " where you expect a rope. It lasts {strides_per_high_step} strides, so begin about two short. You only get a few."
+        " or the big button, where you expect a rope. It lasts {strides_per_high_step} strides, so begin about two short. You only get a few."
       </li>
     </ol>
   </section>

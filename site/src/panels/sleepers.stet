@@ -7,16 +7,21 @@ pub view Sleepers(walk: Walk) {
     for index, tent in walk.layout.tents key index {
       times = walk.times_woken(index)
       <li class.awake={times > 0}>
-        <Face hue={hue_of(index)} is_awake={times > 0}/>
+        <Face hue={hue_of(index)} is_awake={times > 0} is_dog={index == 0}/>
         if times > 1 { "{tent.sleeper} ×{times}" } else { {tent.sleeper} }
       </li>
     }
   </ul>
 }
 
-view Face(hue: Int, is_awake: Bool) {
+view Face(hue: Int, is_awake: Bool, is_dog: Bool) {
   <svg viewBox="0 0 40 40" role="img" aria-label={if is_awake { "Awake" } else { "Asleep" }}>
     <circle cx="20" cy="20" r="19" fill="hsl({hue} 52% 58%)"/>
+    if is_dog {
+      <ellipse cx="5" cy="13" rx="5" ry="11" fill="#6b4423"/>
+      <ellipse cx="35" cy="13" rx="5" ry="11" fill="#6b4423"/>
+      <ellipse cx="20" cy="27" rx="4" ry="3" fill="#161a2c"/>
+    }
     if is_awake {
       for x in [13, 27] {
         <circle cx={x} cy="19" r="6" fill="white"/>
