@@ -21,23 +21,21 @@ pub type Drift = unknown | steady | scattered | closer(Int) | further(Int)
 // Strides are 30 cm, so nobody can aim better than about half of that.
 const steady_reach = 20
 
-// Guesses that are this far out on average weren't steady, even if they cancel each other.
+// Guesses that are this far out on average are scattered, if they mostly cancel each other.
 const scattered_reach = 40
 
 pub fn drift_of(creeps: [Int]) -> Drift {
   if creeps.is_empty() { return :unknown }
-  mean = (F64(creeps.sum()) / F64(creeps.size)).round().to_int_clamped()
-  if mean > steady_reach { return :closer(mean) }
-  if mean < -steady_reach { return :further(-mean) }
-  if creeps.sum(creep => creep.abs()) >= scattered_reach * creeps.size {
-    :scattered
-  } else {
-    :steady
-  }
+  (lean, miss) = (average(creeps), average(creeps.map(creep => creep.abs())))
+  if miss >= scattered_reach and 2 * lean.abs() <= miss { return :scattered }
+  if lean > steady_reach { :closer(lean) } else if lean < -steady_reach { :further(-lean) } else { :steady }
 }
+
+fn average(numbers: [Int]) -> Int { (F64(numbers.sum()) / F64(numbers.size)).round().to_int_clamped() }
 
 expect drift_of([]) == :unknown
 expect drift_of([20]) == :steady and drift_of([-20]) == :steady
 expect drift_of([80, -15]) == :closer(33)
 expect drift_of([-21]) == :further(21)
 expect drift_of([90, -80]) == :scattered
+expect drift_of([160, -110]) == :scattered
