@@ -13,13 +13,13 @@ import ./stage { Stage }
 // Between walks, the arrow keys and Space are left to scroll the page and press its buttons.
 live is_night = session.phase is some(phase) and phase != :morning
 
-type Command = step_high | toggle_sound
+type Command = step_high | start | toggle_sound
 
 live commands = [
-  shortcuts.Command {
-    id: Command.step_high,
-    label: "Step high",
-    keys: if @is_night { "space" } else { "" },
+  if @is_night {
+    shortcuts.Command { id: Command.step_high, label: "Step high", keys: "space" }
+  } else {
+    shortcuts.Command { id: Command.start, label: "Switch on the flashlight", keys: "f" }
   },
   shortcuts.Command { id: Command.toggle_sound, label: "Sound", keys: "m" },
 ]
@@ -41,6 +41,7 @@ fn hear_key(event: KeyEvent) {
 fn run(command: Command) {
   match command {
     :step_high => session.step_high()
+    :start => session.start()
     :toggle_sound => sound.toggle()
   }
 }

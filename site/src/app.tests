@@ -111,3 +111,15 @@ test "no amount of clicking about breaks the page" {
   set_time_limit(120s)
   open_in_the_dark(monday).run_random_steps(40)
 }
+
+test "F switches on the flashlight for a new night, but there's no second look in the dark" {
+  tab = open_in_the_dark(monday)
+  tab.press("space")
+  tab.press("f")
+  expect left(tab) == ["2 high steps left"] and tab.is_enabled("Step high")
+  tab.click("Give up and sleep on the grass")
+  wait(2s)
+  tab.press("f")
+  expect tab.texts(css(".caption")) == ["You feel for the switch…"]
+    and tab.count(css(".spent")) == 0
+}

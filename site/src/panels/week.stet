@@ -1,5 +1,6 @@
 // Choosing a night, and setting off.
 import icons { Icon }
+import widgets/shortcuts { KeyCaps }
 import ../rules/nights { Night }
 import ../session
 import ./stars { StarRow }
@@ -30,8 +31,8 @@ pub view Week(takes_focus: Bool) {
         "{session.logbook.value.total_stars()} of {3 * Night.all.size} stars"
       </span>
     </p>
-    <button class="primary big" autofocus={takes_focus} on.click={session.start()}>
-      <Icon name={icons.flashlight}/>"Switch on the flashlight"
+    <button class="primary big" aria-label="Switch on the flashlight" autofocus={takes_focus} on.click={session.start()}>
+      <Icon name={icons.flashlight}/>"Switch on the flashlight" <KeyCaps keys="f"/>
     </button>
   </div>
 }
