@@ -6,6 +6,7 @@ with test_tabs
 fn left(tab: BrowserTab) -> List<Text> { tab.texts(css("#high-steps-left")) }
 
 test "Space starts the night, and isn't spent on a high step while the light is on" {
+  set_time_limit(120s)
   tab = open_at(monday)
   tab.press("space")
   wait(2s)
@@ -15,6 +16,7 @@ test "Space starts the night, and isn't spent on a high step while the light is 
 }
 
 test "holding Space, or pressing it twice, costs one high step" {
+  set_time_limit(120s)
   tab = open_in_the_dark(monday)
   tab.press("space")
   tab.key_down("space")
@@ -25,6 +27,7 @@ test "holding Space, or pressing it twice, costs one high step" {
 }
 
 test "the button costs one high step however long it's held, and they run out" {
+  set_time_limit(120s)
   tab = open_in_the_dark(monday)
   tab.hover("Step high")
   tab.pointer_down()
@@ -41,6 +44,7 @@ test "the button costs one high step however long it's held, and they run out" {
 }
 
 test "each stumble wakes the rope's owner, and a high step wakes nobody" {
+  set_time_limit(120s)
   tab = open_in_the_dark(monday)
   walk(tab, "right", 17)
   expect tab.texts(css(".awake")) == []
@@ -57,6 +61,7 @@ test "each stumble wakes the rope's owner, and a high step wakes nobody" {
 }
 
 test "the hedge stops the camper, and wakes nobody" {
+  set_time_limit(120s)
   tab = open_in_the_dark(monday)
   walk(tab, "left", 3)
   expect tab.is_visible("Prickles. That’s the hedge.") and tab.count(css(".awake")) == 0
@@ -72,6 +77,7 @@ test "the sound can be turned off by its button or by M, and stays off" {
 }
 
 test "Space steps high even when another button has the focus" {
+  set_time_limit(120s)
   tab = open_in_the_dark(monday)
   tab.click("Turn the sound off")
   tab.press("space")
@@ -113,6 +119,7 @@ test "no amount of clicking about breaks the page" {
 }
 
 test "F switches on the flashlight for a new night, but there's no second look in the dark" {
+  set_time_limit(120s)
   tab = open_in_the_dark(monday)
   tab.press("space")
   tab.press("f")

@@ -1,6 +1,6 @@
 // The canvas, and the loop that keeps it moving.
 import browser
-import ./paint/morning { draw_morning, draw_solution }
+import ./paint/morning { draw_morning, draw_solution, settling_time }
 import ./paint/pen { Pen }
 import ./paint/night { draw_night, draw_showpiece }
 import ./paint/scenery { Scenery }
@@ -16,14 +16,31 @@ const showpiece = pitch(:saturday, 12).solution.layout
 // A hidden tab gets no frames, so a long gap counts as a short one and the game waits.
 const longest_frame = 100
 
+// Once the morning has settled there's no need to paint each frame, which spares a phone's battery.
+type StillPicture = walk | solution
+
+live still_picture: StillPicture? = if session.game is some(game) and game.phase == :morning {
+  if session.shows_route {
+    :solution
+  } else if game.time_in_phase > settling_time {
+    :walk
+  } else {
+    none
+  }
+} else {
+  none
+}
+
 fn animate(canvas: HTMLCanvasElement) {
   pen = canvas.get_context("2d") else return
   var scenery = Scenery(), last_frame = (await Window.next_frame()).round()
+  var drawn: StillPicture? = none
   loop {
     now = (await Window.next_frame()).round()
     session.advance((now - last_frame).to_int_clamped(0, longest_frame))
     last_frame = now
-    draw(pen, edit scenery, now)
+    if @still_picture is none or @still_picture != drawn { draw(pen, edit scenery, now) }
+    drawn = @still_picture
   }
 }
 

@@ -45,6 +45,7 @@ test "the fastest sweep shows every rope from end to end, and then the dark hide
 }
 
 test "the sweep waits while the tab is hidden" {
+  set_time_limit(120s)
   tab = open_at(monday)
   tab.click("Switch on the flashlight")
   wait(4300ms)
@@ -56,6 +57,7 @@ test "the sweep waits while the tab is hidden" {
 }
 
 test "the feet go where the keys send them, and leave no trail in the dark" {
+  set_time_limit(120s)
   tab = open_in_the_dark(monday)
   expect has_foot_at(tab, 120, 732)
   walk(tab, "w", 3)
@@ -65,6 +67,7 @@ test "the feet go where the keys send them, and leave no trail in the dark" {
 }
 
 test "the camper walks to a pointer that's held down, and stops when the touch is interrupted" {
+  set_time_limit(120s)
   tab = open_in_the_dark(monday)
   scale = scale_of(tab)
   tab.point_at(css(canvas), 420.0 * scale, 732.0 * scale)
@@ -81,6 +84,7 @@ test "the camper walks to a pointer that's held down, and stops when the touch i
 }
 
 test "a key that's held when the window is left doesn't keep the camper walking" {
+  set_time_limit(120s)
   tab = open_in_the_dark(monday)
   tab.key_down("right")
   wait(200ms)

@@ -15,6 +15,9 @@ const dawn_time = 1200
 const time_per_stride = 45
 const longest_replay = 4000
 
+// By this time in the morning, the picture has stopped changing.
+pub const settling_time = dawn_time + longest_replay
+
 pub fn draw_morning(pen: Pen, edit scenery: Scenery, walk: Walk, review: Review, time: Int) {
   scenery.draw(pen, walk.layout, :sun)
   draw_sunshine(pen)

@@ -48,6 +48,10 @@ test "a camper who gives up gets a report too, and can see the route that they m
   wait(200ms)
   expect tab.texts(css(".caption")) == ["This way takes 1 high step, and wakes nobody."]
   expect color_at(tab, on_route).b == 234
+  wait(5s)
+  tab.click("Show a clean route")
+  wait(200ms)
+  expect color_at(tab, on_route).b < 150
 }
 
 fn keys_for(pace: Point) -> List<Text> {

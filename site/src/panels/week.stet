@@ -31,7 +31,12 @@ pub view Week(takes_focus: Bool) {
         "{session.logbook.value.total_stars()} of {3 * Night.all.size} stars"
       </span>
     </p>
-    <button class="primary big" aria-label="Switch on the flashlight" autofocus={takes_focus} on.click={session.start()}>
+    <button
+      class="primary big"
+      aria-label="Switch on the flashlight"
+      autofocus={takes_focus}
+      on.click={session.start()}
+    >
       <Icon name={icons.flashlight}/>"Switch on the flashlight" <KeyCaps keys="f"/>
     </button>
   </div>

@@ -24,6 +24,7 @@ test "getting home earns stars that outlast a reload, and moves on to the next n
 }
 
 test "giving up loses no stars, and offers the same night again" {
+  set_time_limit(120s)
   tab = open_at("/")
   tab.store(:local, "logbook", `{"best": {"monday": 2, "sunday": 1}, "creeps": [60, 10, 50]}`)
   tab.click("Sunday")

@@ -28,10 +28,18 @@ pub fn drift_of(creeps: [Int]) -> Drift {
   if creeps.is_empty() { return :unknown }
   (lean, miss) = (average(creeps), average(creeps.map(creep => creep.abs())))
   if miss >= scattered_reach and 2 * lean.abs() <= miss { return :scattered }
-  if lean > steady_reach { :closer(lean) } else if lean < -steady_reach { :further(-lean) } else { :steady }
+  if lean > steady_reach {
+    :closer(lean)
+  } else if lean < -steady_reach {
+    :further(-lean)
+  } else {
+    :steady
+  }
 }
 
-fn average(numbers: [Int]) -> Int { (F64(numbers.sum()) / F64(numbers.size)).round().to_int_clamped() }
+fn average(numbers: [Int]) -> Int {
+  (F64(numbers.sum()) / F64(numbers.size)).round().to_int_clamped()
+}
 
 expect drift_of([]) == :unknown
 expect drift_of([20]) == :steady and drift_of([-20]) == :steady
