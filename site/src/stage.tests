@@ -54,6 +54,10 @@ test "the sweep waits while the tab is hidden" {
   tab.show()
   wait(100ms)
   expect is_rope_colored(tab, Point { x: 692, y: 732 })
+
+  // The ropes to the hedge are outside the beam just now.
+  expect is_black(color_at(tab, Point { x: 712, y: 38 }))
+    and is_black(color_at(tab, Point { x: 649, y: 1242 }))
 }
 
 test "the feet go where the keys send them, and leave no trail in the dark" {
@@ -74,6 +78,8 @@ test "the camper walks to a pointer that's held down, and stops when the touch i
   tab.pointer_down()
   wait(4s)
   tab.pointer_up()
+  tab.point_at(css(canvas), 420.0 * scale, 200.0 * scale)
+  wait(1s)
   expect has_foot_at(tab, 420, 732)
 
   tab.finger_down(css(canvas), 1400.0 * scale, 732.0 * scale)
@@ -115,6 +121,10 @@ test "the morning's map marks each thing where it happened" {
   // The remembered rope crosses the path at x = 540, and is tied to the real one.
   expect is_painted(tab, 575, 732, (22, 89, 201))
   expect color_at(tab, Point { x: 540, y: 732 }).b > 190
+
+  // Tomasz has a red tag, and Wanjiru slept through it.
+  expect is_painted(tab, 810, 402, (179, 36, 28))
+    and color_at(tab, Point { x: 789, y: 1001 }).g > 200
 
   // The ropes are where the flashlight showed them.
   expect is_rope_colored(tab, Point { x: 750, y: 577 })

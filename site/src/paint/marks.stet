@@ -3,8 +3,8 @@ import browser
 import math { tau }
 import ../rules/geometry { Point, Segment }
 import ../rules/review { Guess, HighStep, NearMiss }
-import ../rules/verdict { drift_of }
 import ../rules/walk { Walk }
+import ../rules/wording { creep_tag }
 import ./pen { Pen, disc, label, polygon, polyline, rule, stroke_with }
 
 const trip_red = "#e03127"
@@ -62,13 +62,7 @@ pub fn draw_remembered_rope(pen: Pen, rope: Segment, expected: Point, guess: Gue
 }
 
 pub fn draw_creep_tag(pen: Pen, spot: Point, creep: Int) {
-  words = match drift_of([creep]) {
-    :closer(distance) => "{distance} cm closer"
-    :further(distance) => "{distance} cm further"
-    else => "spot on"
-  }
-
-  label(pen, words, spot, 28.0, "white", memory_blue)
+  label(pen, creep_tag(creep), spot, 28.0, "white", memory_blue)
 }
 
 pub fn draw_tag_string(pen: Pen, from: Point, to: Point) {

@@ -1,5 +1,7 @@
 import test_tabs { BrowserTab, becomes_true, css, wait }
-import ../helpers { blunder_home, color_at, monday, open_in_the_dark, walk }
+import ../helpers {
+  blunder_home, color_at, monday, open_at, open_in_the_dark, wait_for_the_dark, walk,
+}
 import ../rules/geometry { Point }
 import ../rules/pitching { pitch }
 
@@ -23,6 +25,7 @@ test "the report adds up a blundering walk" {
   dots = tab.bounding_boxes(css(".gauge i"))
     .map(dot => (dot.x + dot.width / 2.0 - gauge.x) / gauge.width)
   expect dots.map(share => share.to_fixed(2)) == ["0.22", "0.57"]
+  expect tab.stored(:local, "logbook") == `{"best":{"monday":1},"creeps":[113,-28]}`
 }
 
 test "a camper who gives up gets a report too, and can see the route that they missed" {
@@ -75,4 +78,18 @@ test "the keys can follow the verified route on the hardest night, and a late Sp
   expect tab.texts(css("h2")) == ["Like a ghost"] and stars_shown(tab) == "3 of 3 stars"
   expect tab.texts(css(".tally li:is(.trip, .cleared, .needless)"))
     == ["0 trips", "3 good high steps", "0 needless high steps"]
+}
+
+test "each morning begins with the player's own walk, and not the route" {
+  set_time_limit(120s)
+  tab = open_at(monday)
+  for _ in 0..2 {
+    tab.press("f")
+    wait_for_the_dark(tab)
+    tab.click("Give up and sleep on the grass")
+    wait(2s)
+    expect not tab.is_checked("Show a clean route")
+    tab.click("Show a clean route")
+    expect tab.is_checked("Show a clean route")
+  }
 }

@@ -43,3 +43,11 @@ test "a logbook that can't be read counts as an empty one" {
   tab.reload()
   expect forecast(tab) == ["Monday: 3 tents, 7 s of light", "0 of 21 stars"]
 }
+
+test "a night that ends on the grass isn't moved on from" {
+  set_time_limit(120s)
+  tab = open_in_the_dark(monday)
+  tab.click("Give up and sleep on the grass")
+  wait(2s)
+  expect forecast(tab) == ["Monday: 3 tents, 7 s of light", "0 of 21 stars"]
+}

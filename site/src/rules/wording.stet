@@ -59,6 +59,15 @@ pub fn memory_story(drift: Drift) -> Text {
   }
 }
 
+// What the map says beside one remembered rope.
+pub fn creep_tag(creep: Int) -> Text {
+  match drift_of([creep]) {
+    :closer(distance) => "{distance} cm closer"
+    :further(distance) => "{distance} cm further"
+    else => "spot on"
+  }
+}
+
 // One night is a small sample, so this sums up the guesses of many.
 pub fn habit(creeps: [Int]) -> Text? {
   if creeps.size < 3 { return none }
@@ -76,3 +85,4 @@ expect habit([-30, -60, 0]) == "Your last 3 guesses ran 30 cm too late."
 expect habit([-70, 70, 0]) == "Your last 3 guesses lean neither way."
 expect listed([]) == "nobody" and listed(["Olaf"]) == "Olaf"
 expect listed(["Olaf", "Dev twice", "Yuki"]) == "Olaf, Dev twice and Yuki"
+expect [113, -28, 20].map(creep_tag) == ["113 cm closer", "28 cm further", "spot on"]
