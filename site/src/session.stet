@@ -22,11 +22,12 @@ var invitation = Pitch.read(router.query("night") else "", router.query("pitch")
 
 pub var chosen_night = @invitation?.night else @logbook.value.night_to_play()
 
+// It only applies while its own night is the chosen one.
 pub live dare = if @invitation?.night == some(@chosen_night) { @invitation } else { none }
 
-// There's no game on the first screen.
-pub var latest_pitch: Pitch? = none
+// There's no game on the first screen. The pitch is what it was made from, for sharing.
 pub var game: Game? = none
+pub var latest_pitch: Pitch? = none
 
 // This is worked out once, at sunrise.
 pub var morning: Review? = none

@@ -24,7 +24,7 @@ pub fn Sweep.new() -> Sweep {
 
 pub fn Sweep.is_over(self) -> Bool { @aim == quarter_turn }
 
-pub fn Sweep.lights(self, bearing: Int) -> Bool { (bearing - @aim).abs() <= beam_spread }
+spec fn Sweep.lights(self, bearing: Int) -> Bool { (bearing - @aim).abs() <= beam_spread }
 
 // Swings the beam on by one frame, at a rate that takes about `duration` for the whole sweep. It
 // lingers toward the east, where most of the field is.
