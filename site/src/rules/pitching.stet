@@ -27,6 +27,7 @@ pub fn pitch(night: Night, seed: Int) -> Campsite {
   // Nearly every first try is accepted, so running out of them would be a bug.
   for _ in 0..200 {
     layout = propose(night, edit rng)
+    if not has_room_to_start(layout) { continue }
     route = find_route(layout) else continue
 
     // Two rows can lean so close that one high step clears both, which makes the night too easy.
@@ -35,6 +36,11 @@ pub fn pitch(night: Night, seed: Int) -> Campsite {
   }
 
   panic("no campsite for this seed has a route home")
+}
+
+// The camper's feet are drawn over the field, so they'd hide a rope that ran under them.
+fn has_room_to_start(layout: Layout) -> Bool {
+  layout.ropes.all(rope => rope.line.closest_to(layout.start).distance_to(layout.start) > 45.0)
 }
 
 fn propose(night: Night, edit rng: Rng) -> Layout {

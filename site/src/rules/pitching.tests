@@ -35,3 +35,10 @@ test "a seed gives the same campsite each time, and another seed gives another" 
 
 // This seed's first try has two rows that one high step would clear.
 expect pitch(:friday, 498216191488).solution.high_steps.size >= 3
+
+test "a first try that has a peg under the camper's feet is turned down" {
+  layout = pitch(:friday, 216).solution.layout
+  expect layout.ropes.all(
+    rope => rope.line.closest_to(layout.start).distance_to(layout.start) > 30.0
+  )
+}

@@ -73,3 +73,6 @@ test "stars are for getting home, in silence, with no high step wasted" {
 test "three stars can be had on every campsite" (night: Night, seed: Int) {
   expect stars_of(pitch(night, seed).solution) == 3
 }
+
+// This campsite has a tight spot that a search could get through by stepping high over nothing.
+expect stars_of(pitch(:saturday, 748).solution) == 3

@@ -66,6 +66,8 @@ fn end_of(leg: Leg, start: Point, layout: Layout) -> Point? {
 }
 
 fn is_safe(leg: Leg, path: Segment, layout: Layout) -> Bool {
+  // A high step just to squeeze past a peg would be called needless in the morning.
+  if leg.is_high and not layout.ropes.any(rope => rope.line.is_crossed_by(path)) { return false }
   layout.ropes.all(rope => {
     if are_far_apart(rope.line, path) { return true }
     if leg.is_high {
