@@ -49,8 +49,8 @@ land exactly on the rope. Who is woken, and the count on the page, are only test
 **Every campsite has a verified route within the allowed high steps.** This is checked each time a
 campsite is made: a search proposes a route, and that's walked by the player's own rules. It's proved
 that no campsite can exist unless such a walk got home without a trip, and that the player is allowed
-at least as many high steps. That every seed yields a campsite, and that the keys can follow its
-route, are only tested.
+at least as many high steps. What counts as reaching home or being blocked, that every seed yields a
+campsite, and that the keys can follow its route, are only tested.
 
 **Nothing invisible during the preview can trip the player.** Only the field's ropes can trip anyone. A
 campsite is checked as it's made, and refused if a rope is outside the picture or behind the camper.
