@@ -40,7 +40,7 @@ pub fn Campsite.verify(take layout: Layout, route: [Leg], spare: u8) -> Campsite
 pub fn Campsite.begin_walk(self) -> Walk {
   claim identical(result.layout, @solution.layout)
   claim result.high_steps_left() >= @solution.high_steps.size
-  claim result.strides.is_empty() and result.trips.is_empty()
+  claim result.strides.is_empty() and result.trips.is_empty() and result.high_steps.is_empty()
 
   Walk(@solution.layout, @solution.allowance)
 }

@@ -10,6 +10,7 @@ const fumbling_time = 900
 pub const flicker_time = 700
 pub const bedtime = 1400
 
+// A night goes through these in order.
 pub type Phase = fumbling | sweeping | flickering | dark | bedtime | morning
 
 // What the camper is in the middle of. They can't take another stride until it's over.
@@ -49,15 +50,33 @@ pub type Game {
   claim @walk.allowance == @campsite.solution.allowance
   // The light never goes out early, and nobody can walk, or trip, until it has.
   claim @sweep.is_over() or @phase is :fumbling | :sweeping
-  claim if @phase is :fumbling | :sweeping | :flickering { @walk.strides.is_empty() }
+  claim if @phase is :fumbling | :sweeping | :flickering {
+    @walk.strides.is_empty() and @walk.high_steps.is_empty()
+  }
+  claim every method { @carries_on(old self) }
+
+// It's the same night, and only later. The light never comes back on, and no stride, trip or high
+// step is taken back.
+pub spec fn Game.carries_on(self, earlier: Game) -> Bool {
+  @night == earlier.night
+    and identical(@campsite, earlier.campsite)
+    and @walk.carries_on(earlier.walk)
+    and Int(@phase) >= Int(earlier.phase)
+    and (earlier.phase == :dark or identical(@walk, earlier.walk))
+}
 
 pub fn Game.new(night: Night, take campsite: Campsite) -> Game {
+  claim result.night == night and identical(result.campsite, campsite)
+  claim result.phase == :fumbling
+
   Game { night, walk: campsite.begin_walk(), campsite }
 }
 
 // Plays one frame.
 pub fn Game.advance(edit self, elapsed: Milliseconds, edit steering: Steering) -> List<Cue> {
-  claim identical(@campsite, old @campsite)
+  // A frame takes one stride at most, and never spends a high step for the player.
+  claim @walk.strides.size <= old @walk.strides.size + 1
+  claim @walk.high_steps == old @walk.high_steps
 
   @time_in_phase += elapsed
   @time_in_motion += elapsed
@@ -85,21 +104,29 @@ fn Game.next_phase(self) -> (Phase, Cue)? {
 
 // Returns whether a high step began.
 pub fn Game.step_high(edit self) -> Bool {
-  claim identical(@campsite, old @campsite)
+  claim result
+    == (old @phase == :dark
+      and old @walk.high_steps_left() > 0
+      and not old @walk.is_stepping_high()
+      and not old @walk.is_home())
+  claim @walk.high_steps_left() == old @walk.high_steps_left() - if result { 1 } else { 0 }
+  claim if result { @walk.is_stepping_high() }
+  claim identical(self, Game { ..old self, walk: @walk }) and @walk.strides == old @walk.strides
 
   @phase == :dark and @walk.step_high()
 }
 
 // A camper who's lost can lie down where they are, and wait for the sun.
 pub fn Game.give_up(edit self) {
-  claim identical(@campsite, old @campsite) and identical(@walk, old @walk)
+  claim identical(@walk, old @walk)
+  claim if old @phase == :dark { @phase == :bedtime } else { identical(self, old self) }
 
   if @phase == :dark { @enter(:bedtime) }
 }
 
 fn Game.enter(edit self, phase: Phase) {
   proved require @sweep.is_over() or phase == :sweeping
-  proved require @walk.strides.is_empty() or phase is :bedtime | :morning
+  proved require Int(phase) == Int(@phase) + 1
 
   @phase = phase
   @time_in_phase = 0

@@ -1,4 +1,5 @@
 import ./campsite { small_campsite }
+import ./geometry { Point }
 import ./route { find_route }
 
 fn play(edit game: Game, edit steering: Steering, time: Int) -> List<Cue> {
@@ -68,4 +69,17 @@ test "two keys that are pressed a moment apart make one diagonal stride" {
   for key in ["ArrowRight", "ArrowDown"] { steering.release_key(key) }
   _ = play(edit game, edit steering, 1000)
   expect (game.walk.position().x, game.walk.position().y) == (120, 620)
+}
+
+test "bumping into a tent or the hedge takes back no stride, trip or high step" {
+  (obstacle, key) = each((Obstacle.tent, "ArrowUp"), (Obstacle.hedge, "ArrowDown"))
+  var game = game_in_the_dark(), steering = Steering()
+  steering.press_key("ArrowRight")
+  while game.walk.strides.size < 10 { _ = game.advance(20, edit steering) }
+  steering.release_key("ArrowRight")
+  expect game.step_high()
+  steering.press_key(key)
+  expect play(edit game, edit steering, 10_000).has(:bumped(obstacle))
+  expect game.walk.position() == Point { x: 400, y: if obstacle == :tent { 420 } else { 1230 } }
+  expect game.walk.trips.size == 1 and game.walk.high_steps_left() == 2
 }

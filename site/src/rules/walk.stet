@@ -38,6 +38,16 @@ pub type Walk {
     stride.path.from == if n == 0 { @layout.start } else { @strides[n - 1].path.to }
   }
   claim every stride in @strides { @layout.obstacle_at(stride.path.to) is none }
+  claim every method { self.carries_on(old self) }
+
+// It's the same walk, on the same field, and nothing that has happened on it has been taken back.
+pub spec fn Walk.carries_on(self, earlier: Walk) -> Bool {
+  identical(@layout, earlier.layout)
+    and @allowance == earlier.allowance
+    and @strides.starts_with(earlier.strides)
+    and @trips.starts_with(earlier.trips)
+    and @high_steps.starts_with(earlier.high_steps)
+}
 
 spec fn is_unguarded(layout: Layout, strides: [Stride], at: Trip) -> Bool {
   0 <= at.stride < strides.size
@@ -88,7 +98,6 @@ pub fn Walk.step_high(edit self) -> Bool {
     identical(self, old self)
   }
 
-  claim identical(@layout, old @layout) and @allowance == old @allowance
   claim @strides == old @strides and @trips == old @trips
 
   if @high_steps_left() == 0 or @is_stepping_high() or @is_home() { return false }
@@ -106,8 +115,7 @@ pub fn Walk.stride(edit self, pace: Pace) -> Obstacle? {
   }
 
   claim if result is not none { identical(self, old self) }
-  claim @strides[..old @strides.size] == old @strides and @high_steps == old @high_steps
-  claim identical(@layout, old @layout) and @allowance == old @allowance
+  claim @high_steps == old @high_steps
 
   path = Segment { from: @position(), to: @position().plus(pace) }
   if @layout.obstacle_at(path.to) is some(obstacle) { return obstacle }
