@@ -1,5 +1,6 @@
 // Places and lines on the ground. They're in whole centimeters, so whether a foot crossed a rope is
 // never a matter of rounding.
+part lemmas/geometry
 
 // A kilometer each way is far more than a field needs, and means that no product can overflow.
 pub type Coordinate = Int where -100_000 <= it <= 100_000
@@ -83,4 +84,84 @@ pub proof fn crossing_works_both_ways(rope: Segment, here: Point, there: Point) 
 // Nobody trips by standing still, even on top of a rope.
 pub proof fn standing_crosses_nothing(rope: Segment, here: Point) {
   claim not rope.is_crossed_by(Segment { from: here, to: here })
+}
+
+// Whether the point that's `along_rope` parts in `whole` along the rope is also `along_path` parts
+// along the path. This says what it is for them to meet, without asking which side anything is on.
+spec fn meet_at(
+  rope: Segment,
+  path: Segment,
+  along_rope: Int,
+  along_path: Int,
+  whole: Int,
+) -> Bool {
+  whole > 0
+    and 0 <= along_rope <= whole
+    and 0 <= along_path <= whole
+    and rope.from.x * whole + (rope.to.x - rope.from.x) * along_rope
+      == path.from.x * whole + (path.to.x - path.from.x) * along_path
+    and rope.from.y * whole + (rope.to.y - rope.from.y) * along_rope
+      == path.from.y * whole + (path.to.y - path.from.y) * along_path
+}
+
+spec fn is_partway(foot: Point, path: Segment, along: Int, whole: Int) -> Bool {
+  0 < along < whole
+    and (foot.x - path.from.x) * whole == (path.to.x - path.from.x) * along
+    and (foot.y - path.from.y) * whole == (path.to.y - path.from.y) * along
+}
+
+spec fn are_parallel(a: Segment, b: Segment) -> Bool {
+  (a.to.x - a.from.x) * (b.to.y - b.from.y) == (a.to.y - a.from.y) * (b.to.x - b.from.x)
+}
+
+// Nobody trips on thin air: a stride that crosses a rope has a point in common with it.
+pub proof fn a_crossing_touches_the_rope(rope: Segment, path: Segment) {
+  require rope.is_crossed_by(path)
+
+  spec along_rope = path.side_of(rope.from).abs()
+  spec along_path = rope.side_of(path.from).abs()
+  spec whole = (rope.side_of(path.from) - rope.side_of(path.to)).abs()
+  claim meet_at(rope, path, along_rope, along_path, whole)
+}
+
+// Nobody walks through a rope: a stride that meets one between its two footfalls crosses it.
+pub proof fn passing_through_is_a_crossing(
+  rope: Segment,
+  path: Segment,
+  along_rope: Int,
+  along_path: Int,
+  whole: Int,
+) {
+  require meet_at(rope, path, along_rope, along_path, whole)
+  require 0 < along_path < whole and not are_parallel(rope, path)
+  claim rope.is_crossed_by(path)
+
+  sides_balance(rope, path, along_rope, along_path, whole)
+  sides_balance(path, rope, along_path, along_rope, whole)
+  (before, after) = (rope.side_of(path.from), rope.side_of(path.to))
+  prove before != after
+  lies_between(before, after, 0, along_path, whole)
+  lies_between(path.side_of(rope.from), path.side_of(rope.to), 0, along_rope, whole)
+}
+
+// Putting a foot down partway along a straight path, even right on the rope, neither adds a
+// crossing nor loses one.
+pub proof fn a_footfall_changes_nothing(
+  rope: Segment,
+  path: Segment,
+  foot: Point,
+  along: Int,
+  whole: Int,
+) {
+  require is_partway(foot, path, along, whole)
+
+  spec up_to = rope.is_crossed_by(Segment { from: path.from, to: foot })
+  spec on_from = rope.is_crossed_by(Segment { from: foot, to: path.to })
+  claim rope.is_crossed_by(path) == (up_to or on_from)
+  claim not (up_to and on_from)
+
+  side_of_footfall(rope, path, foot, along, whole)
+  lies_between(rope.side_of(path.from), rope.side_of(path.to), rope.side_of(foot), along, whole)
+  parts_agree(path, foot, along, whole, rope.from)
+  parts_agree(path, foot, along, whole, rope.to)
 }

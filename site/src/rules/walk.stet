@@ -38,7 +38,7 @@ pub type Walk {
     stride.path.from == if n == 0 { @layout.start } else { @strides[n - 1].path.to }
   }
   claim every stride in @strides { @layout.obstacle_at(stride.path.to) is none }
-  claim every method { self.carries_on(old self) }
+  claim every method { @carries_on(old self) }
 
 // It's the same walk, on the same field, and nothing that has happened on it has been taken back.
 pub spec fn Walk.carries_on(self, earlier: Walk) -> Bool {

@@ -1,0 +1,42 @@
+part of geometry
+
+// Where a path meets a line, the sides of its two ends average out to zero.
+proof fn sides_balance(line: Segment, path: Segment, along_line: Int, along_path: Int, whole: Int) {
+  require meet_at(line, path, along_line, along_path, whole)
+  claim line.side_of(path.from) * (whole - along_path) + line.side_of(path.to) * along_path == 0
+}
+
+proof fn side_of_footfall(line: Segment, path: Segment, foot: Point, along: Int, whole: Int) {
+  require is_partway(foot, path, along, whole)
+  claim line.side_of(path.from) * (whole - along) + line.side_of(path.to) * along
+    == line.side_of(foot) * whole
+}
+
+// A weighted average lies between the two numbers.
+proof fn lies_between(a: Int, b: Int, average: Int, weight: Int, whole: Int) {
+  require whole > 0, 0 <= weight <= whole
+  require a * (whole - weight) + b * weight == average * whole
+  claim min(a, b) <= average <= max(a, b)
+  claim if a != b and 0 < weight < whole { min(a, b) < average < max(a, b) }
+}
+
+// A point is on the same side of each part of a path as it is of the whole.
+proof fn parts_agree(path: Segment, foot: Point, along: Int, whole: Int, point: Point) {
+  require is_partway(foot, path, along, whole)
+
+  spec side = path.side_of(point)
+  spec first = Segment { from: path.from, to: foot }.side_of(point)
+  spec second = Segment { from: foot, to: path.to }.side_of(point)
+  claim (first > 0) == (side > 0) and (first < 0) == (side < 0)
+  claim (second > 0) == (side > 0) and (second < 0) == (side < 0)
+
+  prove first * whole == side * along
+  prove second * whole == side * (whole - along)
+  keeps_sign(first, whole, side, along)
+  keeps_sign(second, whole, side, whole - along)
+}
+
+proof fn keeps_sign(a: Int, times_a: Int, b: Int, times_b: Int) {
+  require times_a > 0, times_b > 0, a * times_a == b * times_b
+  claim (a > 0) == (b > 0) and (a < 0) == (b < 0)
+}
