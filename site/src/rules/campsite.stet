@@ -1,5 +1,7 @@
 // A campsite is a layout that's known to be fair. There's no way to make one without a clean walk
 // home, taken by the same rules as the player's.
+import ./compass { is_key_pace }
+import ./geometry { Segment }
 import ./layout { Layout, Rope }
 import ./route { Leg }
 import ./sweep { is_in_view }
@@ -7,12 +9,18 @@ import ./walk { Walk }
 
 pub type Campsite { pub readonly solution: Walk }
   claim @solution.is_home() and @solution.trips.is_empty()
+  // The arrow keys can take each of its strides.
+  claim every stride in @solution.strides { is_by_keys(stride.path) }
   // The flashlight can show every rope, and every rope has a tent with somebody in it to wake.
   claim every rope in @solution.layout.ropes {
     is_in_view(@solution.layout.start, rope.line.from)
       and is_in_view(@solution.layout.start, rope.line.to)
       and 0 <= rope.tent < @solution.layout.tents.size
   }
+
+spec fn is_by_keys(path: Segment) -> Bool {
+  is_key_pace(path.to.x - path.from.x, path.to.y - path.from.y)
+}
 
 fn is_fair(rope: Rope, layout: Layout) -> Bool {
   is_in_view(layout.start, rope.line.from)
@@ -23,10 +31,16 @@ fn is_fair(rope: Rope, layout: Layout) -> Bool {
 // Walks the route, and accepts the layout if that gets home without a trip. The player is allowed
 // as many high steps as the route has, and `spare` more.
 pub fn Campsite.verify(take layout: Layout, route: [Leg], spare: u8) -> Campsite? {
+  claim if result is some(campsite) { identical(campsite.solution.layout, layout) }
+
   var solution = Walk(layout, route.count(leg => leg.is_high) + spare)
   for leg in route {
+    invariant every stride in solution.strides { is_by_keys(stride.path) }
+
     if leg.is_high { _ = solution.step_high() }
     for _ in 0..leg.strides() {
+      invariant every stride in solution.strides { is_by_keys(stride.path) }
+
       if not solution.is_home() { _ = solution.stride(leg.direction.pace()) }
     }
   }

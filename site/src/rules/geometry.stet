@@ -10,7 +10,11 @@ pub data Point { x: Coordinate, y: Coordinate }
 
 pub data Segment { from: Point, to: Point }
 
-pub fn Point.plus(self, offset: Point) -> Point { Point { x: @x + offset.x, y: @y + offset.y } }
+pub fn Point.plus(self, offset: Point) -> Point {
+  claim result.x - @x == offset.x and result.y - @y == offset.y
+
+  Point { x: @x + offset.x, y: @y + offset.y }
+}
 
 pub fn Point.minus(self, other: Point) -> Point { Point { x: @x - other.x, y: @y - other.y } }
 

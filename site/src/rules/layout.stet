@@ -1,6 +1,8 @@
 // What's in a field: the tents, their ropes, and where the camper starts.
 import ./geometry { Coordinate, Point, Segment }
 
+part lemmas/layout
+
 pub const field_width = 1600
 pub const field_height = 1280
 
@@ -13,9 +15,12 @@ const elbow_room = 22
 // A tent's `facing` is this long, so that it can point in any direction with whole numbers.
 pub const facing_length = 100
 
+// Rounding to whole numbers changes its length by less than one part in a hundred.
+pub type Facing = Point where 9850 <= it.x * it.x + it.y * it.y <= 10_150
+
 pub data Tent {
   center: Point,
-  facing: Point,
+  facing: Facing,
   half_length: Coordinate,
   half_width: Coordinate,
   sleeper: Text,
@@ -59,12 +64,52 @@ pub fn is_on_grass(point: Point) -> Bool {
 
 // Whether a camper who stands here can touch their own tent.
 pub fn Layout.is_home(self, point: Point) -> Bool {
+  claim result == (@tents.size > 0 and touches(@tents[0], point))
+
   @tents.first() is some(home) and home.is_within(elbow_room, point)
 }
 
 pub fn Layout.obstacle_at(self, point: Point) -> Obstacle? {
+  spec is_in_hedge =
+    min(point.x, field_width - point.x) < 50 or min(point.y, field_height - point.y) < 50
+  claim (result == some(:hedge)) == is_in_hedge
+  claim (result == some(:tent))
+    == (not is_in_hedge
+      and not @is_home(point)
+      and any n in 1..@tents.size { touches(@tents[n], point) })
+
   if not is_on_grass(point) { return :hedge }
   if @is_home(point) { return none }
   if @tents.any(tent => tent.is_within(elbow_room, point)) { return :tent }
   none
+}
+
+// Whether a point is no more than 22 cm outside any of a tent's four walls.
+pub spec fn touches(tent: Tent, point: Point) -> Bool {
+  (x, y) = (tent.facing.x, tent.facing.y)
+  is_behind_wall(tent, x, y, tent.half_length, point)
+    and is_behind_wall(tent, -x, -y, tent.half_length, point)
+    and is_behind_wall(tent, -y, x, tent.half_width, point)
+    and is_behind_wall(tent, y, -x, tent.half_width, point)
+}
+
+// The wall faces `east` and `south`, and is `distance` from the center.
+spec fn is_behind_wall(tent: Tent, east: Int, south: Int, distance: Int, point: Point) -> Bool {
+  east * (point.x - tent.center.x) + south * (point.y - tent.center.y) <= (distance + 22) * 100
+}
+
+// The tent that's felt in the dark is the one that was seen. Tents are painted by `Tent.point`, and
+// however one is turned, it's touched from 18 cm outside its walls, and not from 27 cm.
+pub proof fn tents_are_felt_where_they_are_painted(tent: Tent, ahead: Int, aside: Int) {
+  require 0 <= tent.half_length <= 100, 0 <= tent.half_width <= 100
+  require is_on_grass(tent.center), ahead.abs() <= 2000, aside.abs() <= 2000
+
+  spec outside = max(ahead.abs() - tent.half_length, aside.abs() - tent.half_width)
+  claim if outside <= 18 { touches(tent, tent.point(ahead, aside)) }
+  claim if outside >= 27 { not touches(tent, tent.point(ahead, aside)) }
+
+  (x, y) = (tent.facing.x, tent.facing.y)
+  (east, south) = ((x * ahead - y * aside) / 100, (y * ahead + x * aside) / 100)
+  turning_back(x, y, ahead, aside, east, south)
+  turning_back(-y, x, aside, -ahead, east, south)
 }

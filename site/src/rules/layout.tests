@@ -35,6 +35,18 @@ test "the hedge and other people's tents are in the way, and the camper's own is
   expect not field.is_home(Point { x: 400, y: 300 })
 }
 
+test "the grass runs right up to the hedge on all four sides" {
+  (x, y, is_grass) = each(
+    (50, 50, true),
+    (1550, 1230, true),
+    (49, 50, false),
+    (50, 49, false),
+    (1551, 1230, false),
+    (1550, 1231, false),
+  )
+  expect (small_field().obstacle_at(Point { x, y }) is none) == is_grass
+}
+
 test "a tent that's turned covers the ground between its corners" {
   tent = Tent { ..tent_at(500, 500, "Priya"), facing: Point { x: 60, y: 80 } }
   expect tent.corners()[0] == Point { x: 504, y: 622 }

@@ -19,6 +19,22 @@ test "tents don't overlap, and the camper doesn't start on a rope" (seed: Int, n
   )
 }
 
+// This is what `tents_are_felt_where_they_are_painted` requires, and a bed that has to be walked
+// to.
+test "tents stand on the grass, are at most 2 m long, and bed is across the field" (
+  seed: Int,
+  night: Night,
+) {
+  layout = pitch(night, seed).solution.layout
+  for tent in layout.tents {
+    expect 0 < tent.half_width <= tent.half_length <= 100
+    expect 50 <= tent.center.x <= 1550 and 50 <= tent.center.y <= 1230
+  }
+
+  expect layout.obstacle_at(layout.start) is none
+  expect layout.start.distance_to(layout.tents[0].center) >= 1200.0
+}
+
 test "most first tries have a route, so 200 in a row won't fail" {
   var rng = random.new(1), routes = 0
   for _ in 0..100 {

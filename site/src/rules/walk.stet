@@ -1,7 +1,7 @@
 // One walk across a field, a stride at a time. Everything that can happen to the camper happens
 // here.
 import ./geometry { Point, Segment }
-import ./layout { Layout, Obstacle }
+import ./layout { Layout, Obstacle, touches }
 
 pub const stride_length = 30
 
@@ -32,11 +32,14 @@ pub type Walk {
   // A stride is high just when a high step covers it, and those never go over the allowance.
   claim @high_steps.size <= @allowance
   claim every first in @high_steps { first <= @strides.size }
+  claim every n in 1..@high_steps.size { @high_steps[n] >= @high_steps[n - 1] + 4 }
   claim every n, stride in @strides { stride.is_high == covers(@high_steps, n) }
   // The strides join up, so no rope can be passed between two of them.
   claim every n, stride in @strides {
     stride.path.from == if n == 0 { @layout.start } else { @strides[n - 1].path.to }
   }
+  // No stride is a leap, and none ends in a tent or the hedge.
+  claim every stride in @strides { is_one_pace(stride.path) }
   claim every stride in @strides { @layout.obstacle_at(stride.path.to) is none }
   claim every method { @carries_on(old self) }
 
@@ -60,7 +63,12 @@ spec fn crosses(layout: Layout, path: Segment, rope: Int) -> Bool {
 }
 
 spec fn covers(high_steps: [Size], stride: Int) -> Bool {
-  any first in high_steps { first <= stride < first + strides_per_high_step }
+  any first in high_steps { first <= stride < first + 4 }
+}
+
+spec fn is_one_pace(path: Segment) -> Bool {
+  (east, south) = (path.to.x - path.from.x, path.to.y - path.from.y)
+  east * east + south * south <= 31 * 31
 }
 
 pub fn Walk.new(take layout: Layout, allowance: Size) -> Walk {
@@ -70,11 +78,24 @@ pub fn Walk.new(take layout: Layout, allowance: Size) -> Walk {
   Walk { layout, allowance }
 }
 
-pub fn Walk.position(self) -> Point { @strides.last()?.path.to else @layout.start }
+pub fn Walk.position(self) -> Point {
+  claim result
+    == if @strides.is_empty() { @layout.start } else { @strides[@strides.size - 1].path.to }
 
-pub fn Walk.is_home(self) -> Bool { @layout.is_home(@position()) }
+  @strides.last()?.path.to else @layout.start
+}
 
-pub fn Walk.high_steps_left(self) -> Int { @allowance - @high_steps.size }
+pub fn Walk.is_home(self) -> Bool {
+  claim result == (@layout.tents.size > 0 and touches(@layout.tents[0], @position()))
+
+  @layout.is_home(@position())
+}
+
+pub fn Walk.high_steps_left(self) -> Int {
+  claim result >= 0 and result + @high_steps.size == @allowance
+
+  @allowance - @high_steps.size
+}
 
 // Whether the next stride will be high.
 pub fn Walk.is_stepping_high(self) -> Bool {
