@@ -26,6 +26,12 @@ test "the first screen shows a campsite, but not the one that's about to be play
   expect not is_rope_colored(tab, Point { x: 692, y: 732 })
 }
 
+test "the canvas is the 16 m by 12.8 m that the ropes are proved to be inside" {
+  tab = open_at(monday)
+  expect tab.attribute(css(canvas), "width") == "1600"
+  expect tab.attribute(css(canvas), "height") == "1280"
+}
+
 test "the fastest sweep shows every rope from end to end, and then the dark hides them all" {
   set_time_limit(120s)
   ropes = pitch(:sunday, 5).solution.layout.ropes

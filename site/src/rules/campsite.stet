@@ -4,7 +4,7 @@ import ./compass { is_key_pace }
 import ./geometry { Segment }
 import ./layout { Layout, Rope }
 import ./route { Leg }
-import ./sweep { is_in_view }
+import ./sweep { can_be_seen, is_in_view }
 import ./walk { Walk }
 
 pub type Campsite { pub readonly solution: Walk }
@@ -13,8 +13,8 @@ pub type Campsite { pub readonly solution: Walk }
   claim every stride in @solution.strides { is_by_keys(stride.path) }
   // The flashlight can show every rope, and every rope has a tent with somebody in it to wake.
   claim every rope in @solution.layout.ropes {
-    is_in_view(@solution.layout.start, rope.line.from)
-      and is_in_view(@solution.layout.start, rope.line.to)
+    can_be_seen(@solution.layout.start, rope.line.from)
+      and can_be_seen(@solution.layout.start, rope.line.to)
       and 0 <= rope.tent < @solution.layout.tents.size
   }
 

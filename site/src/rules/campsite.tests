@@ -53,3 +53,19 @@ test "a rope that's behind the camper, out of the picture or nobody's is refused
     expect Campsite.verify(field, List.filled(9, due_east(true)), 0) is none
   }
 }
+
+test "a rope may reach the very edge of the picture, and not a centimeter past it" {
+  (x, y, is_fair) = each(
+    (1600, 100, true),
+    (1601, 100, false),
+    (1500, 1280, true),
+    (1500, 1281, false),
+    (1500, 0, true),
+    (1500, -1, false),
+    (101, 100, true),
+    (100, 100, false),
+  )
+  var field = small_field()
+  field.ropes.push(Rope { line: each(line(1400, 100, x, y), line(x, y, 1400, 100)), tent: 1 })
+  expect (Campsite.verify(field, List.filled(9, due_east(true)), 0) is not none) == is_fair
+}

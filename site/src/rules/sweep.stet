@@ -48,7 +48,14 @@ pub fn angle_of(bearing: Int) -> F64 {
 
 // Whether a point is in the picture, and in front of the camper.
 pub fn is_in_view(torch: Point, point: Point) -> Bool {
+  claim result == can_be_seen(torch, point)
+
   0 <= torch.x < point.x <= field_width and 0 <= point.y <= field_height
+}
+
+// The picture is 16 m by 12.8 m. This shares nothing with the check above, so they can't slip together.
+pub spec fn can_be_seen(torch: Point, point: Point) -> Bool {
+  point.x is 0..=1600 and point.y is 0..=1280 and torch.x >= 0 and point.x > torch.x
 }
 
 spec fn bearing_of(torch: Point, point: Point) -> Int {
@@ -57,9 +64,9 @@ spec fn bearing_of(torch: Point, point: Point) -> Int {
 
 // If both ends of a rope are in view then so is all of it, at bearings that the sweep passes over.
 pub proof fn the_sweep_passes_over(rope: Segment, torch: Point, point: Point) {
-  require is_in_view(torch, rope.from) and is_in_view(torch, rope.to)
+  require can_be_seen(torch, rope.from) and can_be_seen(torch, rope.to)
   require min(rope.from.x, rope.to.x) <= point.x <= max(rope.from.x, rope.to.x)
   require min(rope.from.y, rope.to.y) <= point.y <= max(rope.from.y, rope.to.y)
-  claim is_in_view(torch, point)
+  claim can_be_seen(torch, point)
   claim -quarter_turn <= bearing_of(torch, point) <= quarter_turn
 }
