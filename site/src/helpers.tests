@@ -34,9 +34,11 @@ pub fn walk(tab: BrowserTab, key: Str, strides: Int) {
 // How many of the screen's pixels there are to a centimeter of the field.
 pub fn scale_of(tab: BrowserTab) -> F64 { tab.bounding_box(css(canvas)).width / F64(field_width) }
 
-pub fn color_at(tab: BrowserTab, point: Point) -> TestColor {
+pub fn color_at(tab: BrowserTab, point: Point) -> TestColor { colors_at(tab, [point])[0] }
+
+pub fn colors_at(tab: BrowserTab, points: [Point]) -> List<TestColor> {
   scale = scale_of(tab)
-  tab.color_at(css(canvas), F64(point.x) * scale, F64(point.y) * scale)
+  points.map(point => tab.color_at(css(canvas), F64(point.x) * scale, F64(point.y) * scale))
 }
 
 pub fn is_black(color: TestColor) -> Bool { (color.r, color.g, color.b) == (6, 8, 18) }

@@ -2,7 +2,7 @@
 import browser
 import math { pi, tau }
 import ../rules/geometry { Point }
-import ../rules/sweep { angle_of, beam_spread }
+import ../rules/sweep { Bearing, beam_edges }
 import ./pen { Pen, fill_field }
 
 // Beyond the part that the rules count as lit, the beam fades out over this many radians.
@@ -11,8 +11,8 @@ const soft_edge = 0.13
 pub fn darkness(opacity: F64) -> Text { "rgb(6 8 18 / {opacity})" }
 
 // Covers everything outside the beam. At a `gloom` of 1, none of that shows through.
-pub fn draw_beam(pen: Pen, torch: Point, aim: Int, gloom: F64) {
-  (left, right) = (angle_of(aim - beam_spread), angle_of(aim + beam_spread))
+pub fn draw_beam(pen: Pen, torch: Point, aim: Bearing, gloom: F64) {
+  (left, right) = beam_edges(aim)
 
   // The gradient starts due west, which is the one way that the beam never points.
   shade = pen.create_conic_gradient(-pi, torch.x, torch.y)

@@ -3,7 +3,7 @@ import ./campsite { Campsite }
 import ./layout { Obstacle }
 import ./nights { Night }
 import ./steering { Steering }
-import ./sweep { Milliseconds, Sweep }
+import ./sweep { Milliseconds, Sweep, quarter_turn }
 import ./walk { Pace, Walk }
 
 const fumbling_time = 900
@@ -53,6 +53,10 @@ pub type Game {
   claim if @phase is :fumbling | :sweeping | :flickering {
     @walk.strides.is_empty() and @walk.high_steps.is_empty()
   }
+  // The sweep starts from due north, moves only while it's on show, and never jumps.
+  claim if @phase == :fumbling { @sweep.aim == -quarter_turn }
+  claim every method { @sweep == old @sweep or @phase == :sweeping }
+  claim every method { @sweep.skips_nothing_since(old @sweep) }
   claim every method { @carries_on(old self) }
 
 // It's the same night, and only later. The light never comes back on, and no stride, trip or high

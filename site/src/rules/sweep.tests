@@ -25,3 +25,10 @@ test "bearings turn into the angles that they stand for" {
   expect angle_of(-100_000).is_near(-pi / 2.0, 1e-9)
   expect angle_of(150_000).is_near(pi * 0.75, 1e-9)
 }
+
+test "the beam is 30 to 48 degrees wide wherever it points, so it never shows the whole field" {
+  for aim in -100_000..=100_000 by 500 {
+    (left, right) = beam_edges(aim)
+    expect 30.0 <= (right - left) * 180.0 / pi <= 48.0
+  }
+}
