@@ -5,13 +5,19 @@ import widgets/tooltips
 import ./panels/evening { Evening }
 import ./panels/morning { Morning }
 import ./panels/night { NightPanel }
+import ./rules/game { Game }
 import ./rules/steering { steers }
 import ./session
 import ./sound
 import ./stage { Stage }
+import ./tonight
+
+// No handler on any screen can go round tonight.stet, where it's proved that a night keeps its
+// field until the morning.
+claim never uses Game.new except [tonight.begin]
 
 // Between walks, the arrow keys and Space are left to scroll the page and press its buttons.
-live is_night = session.phase is some(phase) and phase != :morning
+live is_night = tonight.phase is some(phase) and phase != :morning
 
 type Command = step_high | start | toggle_sound
 
@@ -40,7 +46,7 @@ fn hear_key(event: KeyEvent) {
 
 fn run(command: Command) {
   match command {
-    :step_high => session.step_high()
+    :step_high => tonight.step_high()
     :start => session.start()
     :toggle_sound => sound.toggle()
   }
@@ -72,7 +78,7 @@ view Page() {
 }
 
 view Panel() {
-  if session.game is some(game) {
+  if tonight.game is some(game) {
     if session.morning is some(review) {
       <Morning game={game} review={review}/>
     } else {

@@ -1,12 +1,11 @@
-// The page's state, and everything that can change it.
+// The page's state, apart from the game in tonight.stet, and everything that can change it.
 import router
 import storage
-import ./rules/game { Cue, Game }
+import ./rules/game { Cue }
 import ./rules/geometry { Point }
 import ./rules/links { Pitch }
 import ./rules/logbook { Logbook }
 import ./rules/nights { Night }
-import ./rules/pitching { pitch }
 import ./rules/remarks { Remark, remark_on }
 import ./rules/review { Review, review }
 import ./rules/steering { Steering }
@@ -14,6 +13,7 @@ import ./rules/sweep { Milliseconds }
 import ./rules/verdict { stars_for }
 import ./rules/walk { Walk }
 import ./sound
+import ./tonight
 
 pub live logbook = storage.slot("logbook", Logbook {})
 
@@ -25,41 +25,40 @@ pub var chosen_night = @invitation?.night else @logbook.value.night_to_play()
 // It only applies while its own night is the chosen one.
 pub live dare = if @invitation?.night == some(@chosen_night) { @invitation } else { none }
 
-// There's no game on the first screen. The pitch is what it was made from, for sharing.
-pub var game: Game? = none
+// This is what the game was made from, for sharing.
 pub var latest_pitch: Pitch? = none
 
 // This is worked out once, at sunrise.
 pub var morning: Review? = none
+
+tested claim (@morning is not none) == (tonight.phase == some(:morning))
 
 pub var shows_route = false
 pub var remarks: List<Remark> = []
 
 var steering = Steering()
 
-pub live phase = @game?.phase
-
 pub fn choose(night: Night) { @chosen_night = night }
 
 pub fn start() {
   chosen = @dare else Pitch { night: @chosen_night, seed: Random.below(1_000_000) }
+  if not tonight.begin(chosen) { return }
   @latest_pitch = chosen
   @invitation = none
   @morning = none
   @shows_route = false
   @remarks = []
-  @game = Game(chosen.night, pitch(chosen.night, chosen.seed))
   sound.wake_up()
   Window.scroll_into_view("field")
 }
 
 pub fn advance(elapsed: Milliseconds) {
-  cues = if edit @game is some(playing) { playing.advance(elapsed, edit @steering) } else { [] }
+  cues = tonight.advance(elapsed, edit @steering)
   if not cues.is_empty() { react_to(cues) }
 }
 
 fn react_to(cues: [Cue]) {
-  playing = @game else return
+  playing = tonight.game else return
   for cue in cues { sound.play(cue) }
   heard = cues.filter_map(cue => remark_on(cue, playing.walk))
   if not heard.is_empty() { show_remarks(heard) }
@@ -79,14 +78,6 @@ action show_remarks(heard: List<Remark>) {
   @remarks = heard
   await sleep(2200ms)
   @remarks = []
-}
-
-pub fn step_high() {
-  if edit @game is some(playing) { _ = playing.step_high() }
-}
-
-pub fn give_up() {
-  if edit @game is some(playing) { playing.give_up() }
 }
 
 pub fn show_route(is_shown: Bool) { @shows_route = is_shown }

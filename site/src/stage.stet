@@ -9,6 +9,7 @@ import ./rules/geometry { Point }
 import ./rules/layout { field_height, field_width }
 import ./rules/pitching { pitch }
 import ./session
+import ./tonight
 
 // The first screen shows a campsite of its own, so it gives nothing away.
 const showpiece = pitch(:saturday, 12).solution.layout
@@ -19,7 +20,7 @@ const longest_frame = 100
 // Once the morning has settled there's no need to paint each frame, which spares a phone's battery.
 type StillPicture = walk | solution
 
-live still_picture: StillPicture? = if session.game is some(game) and game.phase == :morning {
+live still_picture: StillPicture? = if tonight.game is some(game) and game.phase == :morning {
   if session.shows_route {
     :solution
   } else if game.time_in_phase > settling_time {
@@ -45,7 +46,7 @@ fn animate(canvas: HTMLCanvasElement) {
 }
 
 fn draw(pen: Pen, edit scenery: Scenery, now: F64) {
-  game = session.game else {
+  game = tonight.game else {
     is_still = Window.matches_media("(prefers-reduced-motion: reduce)")
     return draw_showpiece(pen, edit scenery, showpiece, if is_still { 0.0 } else { now })
   }
@@ -78,16 +79,16 @@ pub view Stage() {
       on.pointercancel={session.release_pointer()}
     ></canvas>
     <Remarks/>
-    <p class="caption" role="status">{caption(session.game)}</p>
+    <p class="caption" role="status">{caption(tonight.game)}</p>
   </div>
 }
 
 // These go in whichever half of the field the feet aren't in.
 view Remarks() {
-  live is_low = session.game is some(game) and game.walk.position().y < field_height / 2
+  live is_low = tonight.game is some(game) and game.walk.position().y < field_height / 2
 
   <div class="remarks" class.low={@is_low} role="log">
-    if session.phase == some(:dark) {
+    if tonight.phase == some(:dark) {
       for n, remark in session.remarks key n {
         if remark.speaker is some(speaker) {
           <p class="speech"><strong>"{speaker}:"</strong> " {remark.words}"</p>

@@ -2,7 +2,7 @@
 import icons { Icon }
 import widgets/shortcuts { KeyCaps }
 import ../rules/game { Game }
-import ../session
+import ../tonight
 import ./sleepers { Sleepers }
 
 pub view NightPanel(game: Game) {
@@ -27,13 +27,13 @@ pub view NightPanel(game: Game) {
       aria-label="Step high"
       class.spent={@left == 0}
       disabled={not @is_dark}
-      on.pointerdown={session.step_high()}
-      on.click={if event.click_count == 0 { session.step_high() }}
+      on.pointerdown={tonight.step_high()}
+      on.click={if event.click_count == 0 { tonight.step_high() }}
     >
       "Step high" <KeyCaps keys="space"/>
     </button>
     <Sleepers walk={game.walk}/>
-    <button class="ghost" disabled={not @is_dark} on.click={session.give_up()}>
+    <button class="ghost" disabled={not @is_dark} on.click={tonight.give_up()}>
       "Give up and sleep on the grass"
     </button>
   </section>
