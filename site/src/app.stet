@@ -2,6 +2,9 @@ import icons { Icon }
 import widgets/shortcuts
 import widgets/toasts
 import widgets/tooltips
+import ./paint/morning as daylight
+import ./paint/scenery { Scenery }
+import ./paint/tents { draw_ropes, draw_tent }
 import ./panels/evening { Evening }
 import ./panels/morning { Morning }
 import ./panels/night { NightPanel }
@@ -15,6 +18,21 @@ import ./tonight
 // No handler on any screen can go round tonight.stet, where it's proved that a night keeps its
 // field until the morning.
 claim never uses Game.new except [tonight.begin]
+
+// Time passes only in the loop that paints each frame.
+claim never uses tonight.advance except [stage.animate]
+
+// Once a game has begun, the only field that's ever painted is its own, and never in the dark.
+claim before Scenery.draw(_, _, layout, _) {
+  if tonight.game is some(game) { game.is_on_show() and identical(layout, game.walk.layout) }
+}
+
+claim before daylight.draw_morning(_, _, walk, _, _) {
+  tonight.game is some(game) and game.phase == :morning and identical(walk, game.walk)
+}
+
+claim never uses draw_tent except [Scenery.draw]
+claim never uses draw_ropes except [Scenery.draw, daylight.draw_morning]
 
 // Between walks, the arrow keys and Space are left to scroll the page and press its buttons.
 live is_night = tonight.phase is some(phase) and phase != :morning

@@ -46,12 +46,15 @@ fn animate(canvas: HTMLCanvasElement) {
 }
 
 fn draw(pen: Pen, edit scenery: Scenery, now: F64) {
+  claim if old tonight.game is some(game) and game.phase != :morning { draw_night called }
+
   game = tonight.game else {
     is_still = Window.matches_media("(prefers-reduced-motion: reduce)")
     return draw_showpiece(pen, edit scenery, showpiece, if is_still { 0.0 } else { now })
   }
 
-  review = session.morning else return draw_night(pen, edit scenery, game)
+  if game.phase != :morning { return draw_night(pen, edit scenery, game) }
+  review = session.morning else panic("the walk is reviewed at sunrise")
   if session.shows_route {
     draw_solution(pen, edit scenery, game.walk, game.campsite.solution)
   } else {

@@ -21,12 +21,32 @@ pub fn draw_showpiece(pen: Pen, edit scenery: Scenery, layout: Layout, time: F64
 }
 
 pub fn draw_night(pen: Pen, edit scenery: Scenery, game: Game) {
+  spec is_lit = game.phase is :sweeping | :flickering
+
+  // The field is painted just while the light is on, and the beam then goes over it.
+  claim Scenery.draw.calls.size == if is_lit { 1 } else { 0 }
+  claim before Scenery.draw(_, _, layout, _) { identical(layout, game.walk.layout) }
+  claim after Scenery.draw returned _ { draw_beam called }
+  claim before draw_beam(_, torch, aim, gloom) {
+    torch == game.walk.layout.start and aim == game.sweep.aim and gloom == 1.0
+  }
+
+  // Otherwise, whatever the camper is doing, it's all blacked out before their feet are painted.
+  claim black_out.calls.size == if is_lit { 0 } else { 1 }
+  claim before draw_feet(_, pose) {
+    (is_lit or black_out returned _)
+      and pose.start == game.walk.layout.start
+      and pose.strides == game.walk.strides
+  }
+
+  claim draw_feet called
+
   if game.phase is :sweeping | :flickering {
     scenery.draw(pen, game.walk.layout, :torch)
     draw_beam(pen, game.walk.layout.start, game.sweep.aim, 1.0)
     if game.phase == :flickering { cover(pen, darkness(dimming(game.time_in_phase))) }
   } else {
-    cover(pen, darkness(1.0))
+    black_out(pen)
   }
 
   draw_feet(pen, pose_of(game))
@@ -34,6 +54,8 @@ pub fn draw_night(pen: Pen, edit scenery: Scenery, game: Game) {
     cover(pen, darkness(min(2.0 * F64(game.time_in_phase) / F64(bedtime), 1.0)))
   }
 }
+
+fn black_out(pen: Pen) { cover(pen, darkness(1.0)) }
 
 // The bulb sinks, rallies once, and goes out.
 fn dimming(time: Int) -> F64 {

@@ -15,12 +15,20 @@ pub type Scenery { latest: Painting? = none }
 pub fn Scenery.new() -> Scenery { Scenery {} }
 
 pub fn Scenery.draw(edit self, pen: Pen, layout: Layout, light: Light) {
+  // The painting that's kept is never one of some other field.
+  claim if @latest is some(painting) { painting.layout == layout and painting.light == light }
+
   is_current = @latest is some(painting) and painting.light == light and painting.layout == layout
   if not is_current { @latest = paint(layout, light) }
   if @latest is some(painting) { pen.draw_image(painting.canvas, 0, 0) }
 }
 
 fn paint(layout: Layout, light: Light) -> Painting? {
+  // Every rope is painted, and no tent or bush goes on after it.
+  claim if result is not none { draw_ropes called }
+  claim before draw_ropes(_, ropes) { ropes == layout.ropes }
+  claim after draw_ropes returned _ { draw_tent never called and draw_hedge never called }
+
   canvas = try document.create_element("canvas").as<HTMLCanvasElement>()
   canvas.width = field_width
   canvas.height = field_height

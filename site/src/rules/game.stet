@@ -69,6 +69,8 @@ pub spec fn Game.carries_on(self, earlier: Game) -> Bool {
     and (earlier.phase == :dark or identical(@walk, earlier.walk))
 }
 
+pub spec fn Game.is_on_show(self) -> Bool { @phase is :sweeping | :flickering | :morning }
+
 pub fn Game.new(night: Night, take campsite: Campsite) -> Game {
   claim result.night == night and identical(result.campsite, campsite)
   claim result.phase == :fumbling
