@@ -58,6 +58,11 @@ pub fn advance(elapsed: Milliseconds) {
 }
 
 fn react_to(cues: [Cue]) {
+  // No cue is dropped on its way to the player.
+  claim if old tonight.game is not none {
+    every cue in cues { sound.play(cue) called }
+  }
+
   playing = tonight.game else return
   for cue in cues { sound.play(cue) }
   heard = cues.filter_map(cue => remark_on(cue, playing.walk))

@@ -31,6 +31,8 @@ pub fn play(cue: Cue) {
 }
 
 fn tones_for(cue: Cue) -> List<Tone> {
+  claim not result.is_empty()
+
   match cue {
     :light_on => [click(0.0), click(0.05)]
     :light_dying => [Tone { wave: :sawtooth, from: 120.0, to: 45.0, length: 0.7, volume: 0.05 }]

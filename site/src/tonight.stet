@@ -36,7 +36,9 @@ pub fn begin(chosen: Pitch) -> Bool {
 pub fn advance(elapsed: Milliseconds, edit steering: Steering) -> List<Cue> {
   claim is_kept(old @game, @game)
   claim if old @game is some(earlier) {
-    @game is some(later) and later.sweep.skips_nothing_since(earlier.sweep)
+    @game is some(later)
+      and later.sweep.skips_nothing_since(earlier.sweep)
+      and later.is_announced_by(result, earlier)
   }
 
   if edit @game is some(playing) { playing.advance(elapsed, edit steering) } else { [] }

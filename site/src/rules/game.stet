@@ -4,7 +4,7 @@ import ./layout { Obstacle }
 import ./nights { Night }
 import ./steering { Steering }
 import ./sweep { Milliseconds, Sweep, quarter_turn }
-import ./walk { Pace, Walk }
+import ./walk { Pace, Walk, owner_of }
 
 const fumbling_time = 900
 pub const flicker_time = 700
@@ -69,6 +69,29 @@ pub spec fn Game.carries_on(self, earlier: Game) -> Bool {
     and (earlier.phase == :dark or identical(@walk, earlier.walk))
 }
 
+// Each trip since `earlier` is a stumble, with a cue for the tent that its rope holds down. No
+// other cue wakes anybody.
+pub spec fn Game.is_announced_by(self, cues: [Cue], earlier: Game) -> Bool {
+  before = earlier.walk.trips.size
+  if @walk.trips.size > before {
+    @motion == :stumbling and cues.size == @walk.trips.size - before and every n, cue in cues {
+      cue is :woke(tent) and owner_of(@walk.layout, @walk.trips[before + n]) == some(tent)
+    }
+  } else {
+    (@motion != :stumbling or earlier.motion == :stumbling)
+      and every cue in cues { cue is not :woke(_) }
+  }
+}
+
+// Whichever rope it's on, a trip has somebody in the field to wake, and they count as woken.
+pub proof fn every_trip_wakes_somebody(game: Game) {
+  claim every trip in game.walk.trips {
+    owner_of(game.walk.layout, trip) is some(tent)
+      and 0 <= tent < game.walk.layout.tents.size
+      and game.walk.times_woken(tent) > 0
+  }
+}
+
 pub spec fn Game.is_on_show(self) -> Bool { @phase is :sweeping | :flickering | :morning }
 
 pub fn Game.new(night: Night, take campsite: Campsite) -> Game {
@@ -83,6 +106,8 @@ pub fn Game.advance(edit self, elapsed: Milliseconds, edit steering: Steering) -
   // A frame takes one stride at most, and never spends a high step for the player.
   claim @walk.strides.size <= old @walk.strides.size + 1
   claim @walk.high_steps == old @walk.high_steps
+  claim @is_announced_by(result, old self)
+  claim result.has(:sunrise) == (@phase == :morning and old @phase != :morning)
 
   @time_in_phase += elapsed
   @time_in_motion += elapsed

@@ -19,6 +19,15 @@ const later_grumbles: List<Text> = ["AGAIN?", "It’s the SAME TENT.", "I know y
 
 // The walk already includes the trip that a cue is about.
 pub fn remark_on(cue: Cue, walk: Walk) -> Remark? {
+  // Whoever is woken speaks up, and nobody else does.
+  claim if cue is :woke(tent) {
+    result is some(remark)
+      and remark.speaker == walk.layout.tents.get(tent)?.sleeper
+      and remark.speaker is not none
+  } else {
+    result?.speaker is none
+  }
+
   match cue {
     :woke(tent) => Remark { speaker: walk.layout.tents[tent].sleeper, words: grumble(tent, walk) }
     :bumped(:hedge) => Remark { speaker: none, words: "Prickles. That’s the hedge." }

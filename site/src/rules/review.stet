@@ -29,6 +29,12 @@ pub data Review {
 }
 
 pub fn review(walk: Walk) -> Review {
+  // The morning has each of the night's trips and high steps once, and no others.
+  claim result.trips.size == walk.trips.size and result.high_steps.size == walk.high_steps.size
+  claim every n, trip in walk.trips {
+    result.trips[n].stride == trip.stride and result.trips[n].rope == trip.rope
+  }
+
   crossings = crossings_of(walk)
   var near_misses = List<NearMiss>()
   for rope in walk.layout.ropes { near_misses.append(near_misses_of(walk, rope.line)) }

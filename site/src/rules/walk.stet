@@ -29,6 +29,9 @@ pub type Walk {
     @trips.count(other => other == trip)
       == if is_unguarded(@layout, @strides, trip) { 1 } else { 0 }
   }
+  claim every trip in @trips {
+    0 <= trip.rope < @layout.ropes.size and 0 <= trip.stride < @strides.size
+  }
   // A stride is high just when a high step covers it, and those never go over the allowance.
   claim @high_steps.size <= @allowance
   claim every first in @high_steps { first <= @strides.size }
@@ -61,6 +64,8 @@ spec fn is_unguarded(layout: Layout, strides: [Stride], at: Trip) -> Bool {
 spec fn crosses(layout: Layout, path: Segment, rope: Int) -> Bool {
   0 <= rope < layout.ropes.size and layout.ropes[rope].line.is_crossed_by(path)
 }
+
+pub spec fn owner_of(layout: Layout, trip: Trip) -> Int? { layout.ropes.get(trip.rope)?.tent }
 
 spec fn covers(high_steps: [Size], stride: Int) -> Bool {
   any first in high_steps { first <= stride < first + 4 }
@@ -147,6 +152,7 @@ pub fn Walk.stride(edit self, pace: Pace) -> Obstacle? {
 }
 
 fn trips_on(layout: Layout, path: Segment, stride: Int) -> List<Trip> {
+  claim every trip in result { trip.stride == stride and 0 <= trip.rope < layout.ropes.size }
   claim every trip: Trip {
     result.count(other => other == trip)
       == if trip.stride == stride and crosses(layout, path, trip.rope) { 1 } else { 0 }
@@ -173,5 +179,8 @@ fn trips_on(layout: Layout, path: Segment, stride: Int) -> List<Trip> {
 pub fn Walk.tent_woken_by(self, trip: Trip) -> Int { @layout.ropes[trip.rope].tent }
 
 pub fn Walk.times_woken(self, tent: Int) -> Int {
+  claim (result > 0) == any trip in @trips { @layout.ropes[trip.rope].tent == tent }
+  claim result == @trips.count(trip => owner_of(@layout, trip) == some(tent))
+
   @trips.count(trip => @tent_woken_by(trip) == tent)
 }

@@ -11,6 +11,10 @@ pub table headline(stars: Stars) -> Str {
 }
 
 pub fn story(walk: Walk, review: Review) -> Text {
+  claim every index, tent in walk.layout.tents {
+    if walk.times_woken(index) > 0 { result.contains(tent.sleeper) }
+  }
+
   meters = (review.walked / 100.0).to_fixed(1)
   woken = who_woke(walk)
   if woken.is_empty() and walk.is_home() and review.needless_count() > 0 {
@@ -21,6 +25,15 @@ pub fn story(walk: Walk, review: Review) -> Text {
 }
 
 fn who_woke(walk: Walk) -> List<Text> {
+  claim every index, tent in walk.layout.tents {
+    if walk.times_woken(index) > 0 {
+      any name in result { name.starts_with(tent.sleeper) }
+    }
+  }
+
+  claim result.size
+    == range_list(0, walk.layout.tents.size).count(index => walk.times_woken(index) > 0)
+
   var names = List<Text>()
   for index, tent in walk.layout.tents {
     name = if index == 0 { "{tent.sleeper} the dog" } else { tent.sleeper }
