@@ -35,6 +35,12 @@ pub fn review(walk: Walk) -> Review {
     result.trips[n].stride == trip.stride and result.trips[n].rope == trip.rope
   }
 
+  // A high step is needless just if none of its four strides crossed a rope.
+  claim every n, first in walk.high_steps {
+    result.high_steps[n].is_needless
+      == every stride in first..first + 4 { not crosses_a_rope(walk, stride) }
+  }
+
   crossings = crossings_of(walk)
   var near_misses = List<NearMiss>()
   for rope in walk.layout.ropes { near_misses.append(near_misses_of(walk, rope.line)) }
@@ -46,7 +52,16 @@ pub fn review(walk: Walk) -> Review {
   }
 }
 
-pub fn Review.needless_count(self) -> Int { @high_steps.count(step => step.is_needless) }
+spec fn crosses_a_rope(walk: Walk, stride: Int) -> Bool {
+  0 <= stride < walk.strides.size
+    and any rope in walk.layout.ropes { rope.line.is_crossed_by(walk.strides[stride].path) }
+}
+
+pub fn Review.needless_count(self) -> Int {
+  claim (result == 0) == every step in @high_steps { not step.is_needless }
+
+  @high_steps.count(step => step.is_needless)
+}
 
 pub fn Review.creeps(self) -> List<Int> { @high_steps.filter_map(step => step.guess?.creep) }
 
@@ -55,6 +70,13 @@ fn walked_before(walk: Walk, stride: Int) -> F64 {
 }
 
 fn crossings_of(walk: Walk) -> List<Crossing> {
+  claim every crossing in result { crosses_a_rope(walk, crossing.stride) }
+  claim every n in 0..walk.strides.size {
+    if crosses_a_rope(walk, n) {
+      any crossing in result { crossing.stride == n }
+    }
+  }
+
   var crossings = List<Crossing>()
   for n, stride in walk.strides {
     for index, rope in walk.layout.ropes {
@@ -90,9 +112,15 @@ fn review_high_step(walk: Walk, first: Int, crossings: [Crossing]) -> HighStep {
 }
 
 fn guess_at(walked: F64, crossings: [Crossing]) -> Guess? {
+  // A guess is about a rope within 2 m of walking, and there's one whenever there's such a rope.
+  claim if result is some(guess) { crossings.has(guess.crossing) and guess.creep.abs() <= 200 }
+  claim if result is none and walked.is_finite() and crossings.all(it => it.walked.is_finite()) {
+    every crossing in crossings { (crossing.walked - walked).abs() > 200.0 }
+  }
+
   crossing = try crossings.min_by(it => (it.walked - walked).abs())
   creep = crossing.walked - walked
-  if creep.abs() > guess_reach { return none }
+  if not (creep.abs() <= guess_reach) { return none }
   Guess { crossing, creep: creep.round().to_int_clamped() }
 }
 

@@ -1,5 +1,6 @@
+import ./compass { Direction }
 import ./geometry { line }
-import ./layout { small_field }
+import ./layout { Layout, Rope, small_field }
 import ./nights { Night }
 import ./pitching { pitch }
 import ./verdict { stars_for }
@@ -31,6 +32,25 @@ test "a high step that comes early is needless, and shows that the rope crept cl
 test "a high step that's far from any rope says nothing about memory" {
   morning = review(straight_home([27]))
   expect morning.needless_count() == 1 and morning.creeps() == []
+}
+
+test "a high step is a guess at a rope that's up to 2 m before or after it, and no further" {
+  // The middle is at x = 580, and the only rope is `creep` further on.
+  (creep, is_guess) = each((200, true), (201, false), (-200, true), (-201, false))
+  ropes: List<Rope> = [Rope { line: line(580 + creep, 500, 580 + creep, 700), tent: 1 }]
+  var walk = Walk(Layout { ..small_field(), ropes }, 1)
+  go(edit walk, east, 14)
+  expect walk.step_high()
+  go(edit walk, east, 14)
+  expect review(walk).high_steps[0].guess?.creep == if is_guess { some(creep) } else { none }
+}
+
+test "a rope is nearly missed at 30 cm, and not at 31" {
+  (gap, misses) = each((30, 1), (31, 0))
+  ropes: List<Rope> = [Rope { line: line(200, 600 + gap, 400, 600 + gap), tent: 1 }]
+  var walk = Walk(Layout { ..small_field(), ropes }, 0)
+  go(edit walk, east, 14)
+  expect review(walk).near_misses.size == misses
 }
 
 test "a high step that's cut short by the end of the walk is still counted" {
@@ -76,3 +96,101 @@ test "three stars can be had on every campsite" (night: Night, seed: Int) {
 
 // This campsite has a tight spot that a search could get through by stepping high over nothing.
 expect stars_of(pitch(:saturday, 748).solution) == 3
+
+// The rest of this file is a slow model of the morning, written from README.md.
+
+type Few = Int where 1 <= it <= 8
+type Move = stroll(Direction, Few) | lift_knees
+type Moves = List<Move> where it.size <= 30
+
+// The ropes are all round the start, and square to the field so that no distance is rounded.
+fn wander(moves: [Move]) -> Walk {
+  ropes = [
+    line(560, 520, 560, 680), line(440, 650, 620, 650), line(450, 400, 450, 560),
+    line(700, 300, 700, 800),
+  ].map(it => Rope { line: it, tent: 1 })
+  var walk = Walk(Layout { ..small_field(), start: Point { x: 500, y: 600 }, ropes }, 9)
+  for move in moves {
+    match move {
+      :stroll(direction, strides) => go(edit walk, direction.pace(), strides)
+      :lift_knees => _ = walk.step_high()
+    }
+  }
+
+  walk
+}
+
+// How far the camper had walked at each crossing.
+fn distances_to_crossings(walk: Walk) -> List<F64> {
+  var distances = List<F64>(), walked = 0.0
+  for stride in walk.strides {
+    (from, to) = (stride.path.from, stride.path.to)
+    for rope in walk.layout.ropes {
+      if not rope.line.is_crossed_by(stride.path) { continue }
+      share = if rope.line.from.x == rope.line.to.x {
+        F64(rope.line.from.x - from.x) / F64(to.x - from.x)
+      } else {
+        F64(rope.line.from.y - from.y) / F64(to.y - from.y)
+      }
+
+      distances.push(walked + share * from.distance_to(to))
+    }
+
+    walked += from.distance_to(to)
+  }
+
+  distances
+}
+
+test "each guess is at the nearest crossing to the middle of its high step" (moves: Moves) {
+  walk = wander(moves)
+  for step in review(walk).high_steps {
+    middle = walk.strides[..min(step.first + 2, walk.strides.size)].sum(it => it.path.length())
+    creeps = distances_to_crossings(walk).map(distance => distance - middle)
+    nearest = creeps.map(creep => creep.abs()).min() else 1000.0
+    if step.guess is some(guess) {
+      expect nearest < 200.001
+      expect creeps.any(
+        creep => creep.abs() < nearest + 0.001 and (creep - F64(guess.creep)).abs() < 0.501
+      )
+    } else {
+      expect nearest > 199.999
+    }
+  }
+}
+
+// It tries 60 steps along the stride, which take in every whole centimeter.
+fn comes_within_30_cm(path: Segment, rope: Segment) -> Bool {
+  for n in 0..=60 {
+    x = 60 * path.from.x + n * (path.to.x - path.from.x)
+    y = 60 * path.from.y + n * (path.to.y - path.from.y)
+    across = x - x.clamp(60 * rope.from.x, 60 * rope.to.x)
+    down = y - y.clamp(60 * rope.from.y, 60 * rope.to.y)
+    if across * across + down * down <= 1800 * 1800 { return true }
+  }
+
+  false
+}
+
+test "a near miss is a spell near a rope, with an ordinary stride and no crossing" (moves: Moves) {
+  walk = wander(moves)
+  var misses = 0
+  for rope in walk.layout.ropes {
+    letters = walk.strides.map(stride => {
+      if rope.line.is_crossed_by(stride.path) { return "x" }
+      if not comes_within_30_cm(stride.path, rope.line) {
+        " "
+      } else if stride.is_high {
+        "h"
+      } else {
+        "o"
+      }
+    })
+
+    for spell in letters.join("").split(' ') {
+      if spell.has('o') and not spell.has('x') { misses += 1 }
+    }
+  }
+
+  expect review(walk).near_misses.size == misses
+}
