@@ -1,5 +1,6 @@
 import ./campsite { small_campsite }
 import ./geometry { Point }
+import ./pitching { pitch }
 import ./route { find_route }
 
 fn play(edit game: Game, edit steering: Steering, time: Int) -> List<Cue> {
@@ -82,4 +83,39 @@ test "bumping into a tent or the hedge takes back no stride, trip or high step" 
   expect play(edit game, edit steering, 10_000).has(:bumped(obstacle))
   expect game.walk.position() == Point { x: 400, y: if obstacle == :tent { 420 } else { 1230 } }
   expect game.walk.trips.size == 1 and game.walk.high_steps_left() == 2
+}
+
+// The page counts no frame as longer than this.
+type FrameTime = Int where 4 <= it <= 100
+
+fn tap_toward(offset: Point, edit steering: Steering) {
+  for (key, is_needed) in [
+    ("KeyD", offset.x > 0),
+    ("KeyA", offset.x < 0),
+    ("KeyS", offset.y > 0),
+    ("KeyW", offset.y < 0),
+  ] {
+    if not is_needed { continue }
+    steering.press_key(key)
+    steering.release_key(key)
+  }
+}
+
+test "on any campsite and any screen, the keys can follow the verified route to bed" (
+  night: Night,
+  seed: Int,
+  frame: FrameTime,
+) {
+  var game = Game(night, pitch(night, seed)), steering = Steering()
+  solution = copy game.campsite.solution
+  for _ in 0..12_000 / frame { _ = game.advance(frame, edit steering) }
+  for n, stride in solution.strides {
+    if solution.high_steps.has(n) { expect game.step_high() }
+    tap_toward(stride.path.to.minus(stride.path.from), edit steering)
+    for _ in 0..800 / frame { _ = game.advance(frame, edit steering) }
+  }
+
+  _ = play(edit game, edit steering, 2000)
+  expect game.walk.strides == solution.strides and game.walk.trips == []
+  expect game.phase == :morning and game.walk.is_home()
 }
