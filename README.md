@@ -25,6 +25,8 @@ friend" copies a link to the one that you just walked.
 
 - Each rope belongs to a tent, and tripping on it wakes whoever sleeps there, even if they've been
   woken before. You stumble over the rope and go on. One stride over two ropes is two trips.
+- A foot that lands exactly on a rope counts as being on one fixed side of it. So stepping on and back
+  off is two trips from one side and none from the other, and going on over is always one.
 - Tents and the hedge stop you, but trip and wake nobody. If you're lost, you can sleep on the grass.
 - A press in the middle of a high step costs nothing. A high step that clears no rope is *needless*.
 - A *near miss* is an ordinary stride within 30 cm of a rope that you then leave without crossing.
@@ -37,38 +39,67 @@ friend" copies a link to the one that you just walked.
 ## The rules, and how they're kept
 
 **Ropes never move after the light goes out.** It's proved that the field being walked is the one that
-was verified, that nothing in a game changes it, and that nobody walks until the sweep is over. That
-the canvas draws this field is only tested.
+was verified, and that from the switch until the morning no handler changes it or starts another
+night. A night's strides, trips and high steps only ever grow, the light never comes back on, and
+nobody walks until the sweep is over. It's also proved that this is the only field that the scenery's
+painter is given. That its ropes land on the right pixels is only tested.
 
 **Each unguarded crossing is exactly one trip.** It's proved that a walk has one trip for each rope that
-each ordinary stride crosses, and no others. Its strides join up, and one is high only if a high step
-from the allowance covers it. The geometry that decides whether a stride crosses a rope is proved to
-agree in both directions, and is otherwise only tested, against another method and with feet that
-land exactly on the rope. Who is woken, and the count on the page, are only tested.
+each ordinary stride crosses, and no others. Its strides join up, none is over 31 cm, and one is high
+only if it's among the four of a high step from the allowance. A crossing is proved to be what it
+sounds like: the stride has a point in common with the rope, any stride that passes through a rope is
+one, and a straight path has the same crossings wherever a foot lands along it. The morning's review
+is proved to have the same trips. The count on the page is only tested.
+
+**Each stumble wakes somebody.** It's proved that each trip is a stumble, and gives one cue for the tent
+that its rope holds down. That tent is in the field, its sleeper is the one who speaks, and the
+morning's story names them. No other cue wakes anybody. That the page passes the cues on and shows the
+speech and the faces, and that the story names nobody else, are only tested.
 
 **Every campsite has a verified route within the allowed high steps.** This is checked each time a
 campsite is made: a search proposes a route, and that's walked by the player's own rules. It's proved
-that no campsite can exist unless such a walk got home without a trip, and that the player is allowed
-at least as many high steps. What counts as reaching home or being blocked, that every seed yields a
-campsite, and that the keys can follow its route, are only tested.
+that no campsite can exist unless such a walk got home without a trip, in strides that the arrow keys
+make, and that the player is allowed at least as many high steps. It's proved that home is within
+22 cm of the walls of the camper's own tent, and that only the hedge and other tents block a stride.
+For a tent that's on the grass and up to 2 m long, it's proved that you feel it where it's drawn, to
+within 5 cm. That every seed yields a campsite, that its tents are on the grass and no longer than that,
+and that pressing keys follows its route, are tested on generated seeds.
 
 **Nothing invisible during the preview can trip the player.** Only the field's ropes can trip anyone. A
-campsite is checked as it's made, and refused if a rope is outside the picture or behind the camper.
-It's proved that every other rope lies at bearings that the sweep passes over, and that the beam
-skips none of them, however slow the frames are. That those bearings are painted brightly, and that
-the dark then hides the ropes, is only tested, by reading the canvas's pixels.
+campsite is checked as it's made, and it's proved that none has a rope that's outside the 16 m by
+12.8 m picture or behind the camper. It's proved that the sweep passes every direction in front of the
+camper, and that each one is between the beam's two edges in the frame that passes it, however slow
+the frames are. Every rope is proved to be painted, after the tents and the hedge. Turning the edges
+into angles is a tested claim. That the page paints each frame, and that the ropes then show brightly,
+is tested by following the pixels through one sweep for each of the seven nights. That no rope lies
+under the camper's feet is checked by the generator, and only tested.
 
-It's also proved that stars follow the three conditions above, and that recording a night never loses
-one. Finding needless high steps and near misses, the measure of memory, the morning's map and the
-controls are only tested. Nobody has listened to the sound.
+**In the dark you see only your feet.** It's proved that the scenery, the tents and the ropes are never
+painted between the light going out and the morning, whatever the camper is doing, and that each such
+frame is blacked out before the feet go on. That the black is opaque, and that no other shape gives the
+field away, is only tested, by reading pixels during each thing that the camper can do on one field.
+
+**The morning tells the truth.** It's proved that a high step is called needless just if none of its
+strides crossed a rope, that stars follow the three conditions above, and that recording a night never
+loses one. A guess is proved to be within 2 m, and to be made whenever a crossing is, given the
+distances walked. Those distances, choosing the nearest crossing, and near misses are tested against
+a slow model. The morning's map, the rest of its wording and the controls are only tested. Nobody has
+listened to the sound.
+
+**Where the proofs stop.** They're about calls that return, so they don't rule out a panic. Those
+about handlers and painting rest on Stet's experimental model of a page, and say which functions are
+called, not what a pixel or a view shows. The game can be changed only by the four functions in
+tonight.stet, and a fifth would need the same claim as they have.
 
 ## The code
 
 It's all in site/src.
 
-- rules/ has no vars or views. Start with walk.stet, campsite.stet and game.stet.
+- rules/ has no vars or views. Start with walk.stet, campsite.stet and game.stet. The algebra
+  behind some proofs is in rules/lemmas/.
 - paint/ draws on the canvas, and stage.stet runs the frames.
-- session.stet has the page's state, app.stet its keys, and panels/ what's beside the field.
+- tonight.stet has the game, and session.stet the rest of the page's state.
+- app.stet has the keys and the claims about every handler, and panels/ what's beside the field.
 
 The page uses Stet's look, icons, toasts, tooltips and shortcuts. The steering keys don't go through
 widgets/shortcuts, which hears presses but not how long a key is held.
