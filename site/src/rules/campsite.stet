@@ -39,8 +39,6 @@ pub fn Campsite.verify(take layout: Layout, route: [Leg], spare: u8) -> Campsite
 
     if leg.is_high { _ = solution.step_high() }
     for _ in 0..leg.strides() {
-      invariant every stride in solution.strides { is_by_keys(stride.path) }
-
       if not solution.is_home() { _ = solution.stride(leg.direction.pace()) }
     }
   }

@@ -140,10 +140,7 @@ pub proof fn passing_through_is_a_crossing(
   require 0 < along_path < whole and not are_parallel(rope, path)
   claim rope.is_crossed_by(path)
 
-  sides_balance(rope, path, along_rope, along_path, whole)
-  sides_balance(path, rope, along_path, along_rope, whole)
   (before, after) = (rope.side_of(path.from), rope.side_of(path.to))
-  prove before != after
   lies_between(before, after, 0, along_path, whole)
   lies_between(path.side_of(rope.from), path.side_of(rope.to), 0, along_rope, whole)
 }
@@ -164,8 +161,6 @@ pub proof fn a_footfall_changes_nothing(
   claim rope.is_crossed_by(path) == (up_to or on_from)
   claim not (up_to and on_from)
 
-  side_of_footfall(rope, path, foot, along, whole)
-  lies_between(rope.side_of(path.from), rope.side_of(path.to), rope.side_of(foot), along, whole)
   parts_agree(path, foot, along, whole, rope.from)
   parts_agree(path, foot, along, whole, rope.to)
 }

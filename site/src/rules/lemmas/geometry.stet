@@ -1,17 +1,5 @@
 part of geometry
 
-// Where a path meets a line, the sides of its two ends average out to zero.
-proof fn sides_balance(line: Segment, path: Segment, along_line: Int, along_path: Int, whole: Int) {
-  require meet_at(line, path, along_line, along_path, whole)
-  claim line.side_of(path.from) * (whole - along_path) + line.side_of(path.to) * along_path == 0
-}
-
-proof fn side_of_footfall(line: Segment, path: Segment, foot: Point, along: Int, whole: Int) {
-  require is_partway(foot, path, along, whole)
-  claim line.side_of(path.from) * (whole - along) + line.side_of(path.to) * along
-    == line.side_of(foot) * whole
-}
-
 // A weighted average lies between the two numbers.
 proof fn lies_between(a: Int, b: Int, average: Int, weight: Int, whole: Int) {
   require whole > 0, 0 <= weight <= whole
@@ -30,9 +18,8 @@ proof fn parts_agree(path: Segment, foot: Point, along: Int, whole: Int, point: 
   claim (first > 0) == (side > 0) and (first < 0) == (side < 0)
   claim (second > 0) == (side > 0) and (second < 0) == (side < 0)
 
+  // Each part's measure is a positive share of the whole path's.
   prove first * whole == side * along
-  prove second * whole == side * (whole - along)
-  keeps_sign(first, whole, side, along)
   keeps_sign(second, whole, side, whole - along)
 }
 

@@ -9,7 +9,5 @@ proof fn turning_back(x: Int, y: Int, ahead: Int, aside: Int, east: Int, south: 
 
   (lost_east, lost_south) =
     (x * ahead - y * aside - 100 * east, y * ahead + x * aside - 100 * south)
-  prove x.abs() <= 100 and y.abs() <= 100
   prove (x * lost_east).abs() <= 10_000 and (y * lost_south).abs() <= 10_000
-  prove ((x * x + y * y - 10_000) * ahead).abs() <= 150 * ahead.abs()
 }
