@@ -38,58 +38,61 @@ friend" copies a link to the one that you just walked.
 
 ## The rules, and how they're kept
 
-**Ropes never move after the light goes out.** It's proved that the field being walked is the one that
-was verified, and that from the switch until the morning no handler changes it or starts another
-night. A night's strides, trips and high steps only ever grow, the light never comes back on, and
-nobody walks until the sweep is over. It's also proved that this is the only field that the scenery's
-painter is given. That its ropes land on the right pixels is only tested.
+**Ropes never move after the light goes out.** It's proved that the field being walked is the one
+that was verified, and that from the switch until the morning no handler changes it or starts
+another night. A night's strides, trips and high steps only ever grow, the light never comes back
+on, and nobody walks until the sweep is over. It's also proved that this is the only field that the
+scenery's painter is given. That its ropes land on the right pixels is only tested.
 
-**Each unguarded crossing is exactly one trip.** It's proved that a walk has one trip for each rope that
-each ordinary stride crosses, and no others. Its strides join up, none is over 31 cm, and one is high
-only if it's among the four of a high step from the allowance. A crossing is proved to be what it
-sounds like: the stride has a point in common with the rope, any stride that passes through a rope is
-one, and a straight path has the same crossings wherever a foot lands along it. The morning's review
-is proved to have the same trips. The count on the page is only tested.
+**Each unguarded crossing is exactly one trip.** It's proved that a walk has one trip for each rope
+that each ordinary stride crosses, and no others. Its strides join up, none is over 31 cm, and one
+is high only if it's among the four of a high step from the allowance. A crossing is proved to be
+what it sounds like: the stride has a point in common with the rope, any stride that passes through
+a rope is one, and a straight path has the same crossings wherever a foot lands along it. The
+morning's review is proved to have the same trips. The count on the page is only tested.
 
-**Each stumble wakes somebody.** It's proved that each trip is a stumble, and gives one cue for the tent
-that its rope holds down. That tent is in the field, its sleeper is the one who speaks, and the
-morning's story names them. No other cue wakes anybody. That the page passes the cues on and shows the
-speech and the faces, and that the story names nobody else, are only tested.
+**Each stumble wakes somebody.** It's proved that each trip is a stumble, and gives one cue for the
+tent that its rope holds down. That tent is in the field, its sleeper is the one who speaks, and the
+morning's story names them. No other cue wakes anybody. That the page passes the cues on and shows
+the speech and the faces, and that the story names nobody else, are only tested.
 
 **Every campsite has a verified route within the allowed high steps.** This is checked each time a
-campsite is made: a search proposes a route, and that's walked by the player's own rules. It's proved
-that no campsite can exist unless such a walk got home without a trip, in strides that the arrow keys
-make, and that the player is allowed at least as many high steps. It's proved that home is within
-22 cm of the walls of the camper's own tent, and that only the hedge and other tents block a stride.
-For a tent that's on the grass and up to 2 m long, it's proved that you feel it where it's drawn, to
-within 5 cm. That every seed yields a campsite, that its tents are on the grass and no longer than that,
-and that pressing keys follows its route, are tested on generated seeds.
+campsite is made: a search proposes a route, and that's walked by the player's own rules. It's
+proved that no campsite can exist unless such a walk got home without a trip, in strides that the
+arrow keys make, and that the player is allowed at least as many high steps. It's proved that home
+is within 22 cm of the walls of the camper's own tent, and that only the hedge and other tents block
+a stride. For a tent that's on the grass and up to 2 m long, it's proved that you feel it where it's
+drawn, to within 5 cm. That every seed yields a campsite, that its tents are on the grass and no
+longer than that, and that pressing keys follows its route, are tested on generated seeds.
 
-**Nothing invisible during the preview can trip the player.** Only the field's ropes can trip anyone. A
-campsite is checked as it's made, and it's proved that none has a rope that's outside the 16 m by
-12.8 m picture or behind the camper. It's proved that the sweep passes every direction in front of the
-camper, and that each one is between the beam's two edges in the frame that passes it, however slow
-the frames are. Every rope is proved to be painted, after the tents and the hedge. Turning the edges
-into angles is a tested claim. That the page paints each frame, and that the ropes then show brightly,
-is tested by following the pixels through one sweep for each of the seven nights. That no rope lies
-under the camper's feet is checked by the generator, and only tested.
+**Nothing invisible during the preview can trip the player.** Only the field's ropes can trip
+anyone. A campsite is checked as it's made, and it's proved that none has a rope that's outside the
+16 m by 12.8 m picture or behind the camper. It's proved that the sweep passes every direction in
+front of the camper, and that each one is between the beam's two edges in the frame that passes it,
+however slow the frames are. Every rope is proved to be painted, after the tents and the hedge.
+Turning the edges into angles is a tested claim. That the page paints each frame, and that the ropes
+then show brightly, is tested by following the pixels through one sweep for each of the seven
+nights. That no rope lies under the camper's feet is checked by the generator, and only tested.
 
-**In the dark you see only your feet.** It's proved that the scenery, the tents and the ropes are never
-painted between the light going out and the morning, whatever the camper is doing, and that each such
-frame is blacked out before the feet go on. That the black is opaque, and that no other shape gives the
-field away, is only tested, by reading pixels during each thing that the camper can do on one field.
+**In the dark you see only your feet.** It's proved that the scenery, the tents and the ropes are
+never painted between the light going out and the morning, whatever the camper is doing, and that
+each such frame is blacked out before the feet go on. That the black is opaque, and that no other
+shape gives the field away, is only tested, by reading pixels during each thing that the camper can
+do on one field.
 
 **The morning tells the truth.** It's proved that a high step is called needless just if none of its
-strides crossed a rope, that stars follow the three conditions above, and that recording a night never
-loses one. A guess is proved to be within 2 m, and to be made whenever a crossing is, given the
-distances walked. Those distances, choosing the nearest crossing, and near misses are tested against
-a slow model. The morning's map, the rest of its wording and the controls are only tested. Nobody has
+strides crossed a rope, that stars follow the three conditions above, and that recording a night
+never loses one. A guess is proved to be within 2 m, and to be made whenever a crossing is, given
+the distances walked. Those distances, choosing the nearest crossing, and near misses are tested
+against a slow model. The morning's map and the rest of its wording are only tested. Nobody has
 listened to the sound.
 
-**Where the proofs stop.** They're about calls that return, so they don't rule out a panic. Those
-about handlers and painting rest on Stet's experimental model of a page, and say which functions are
-called, not what a pixel or a view shows. The game can be changed only by the four functions in
-tonight.stet, and a fifth would need the same claim as they have.
+**Where the proofs stop.** A stride that's due is proved to go where it's steered, but turning keys
+and touches into that direction, and the timing of the night, are only tested. The proofs are about
+calls that return, so they don't rule out a panic. Those about handlers and painting rest on Stet's
+experimental model of a page, and say which functions are called, not what a pixel or a view shows.
+The game can be changed only by the four functions in tonight.stet, and a fifth would need the same
+claim as they have.
 
 ## The code
 

@@ -80,6 +80,8 @@ pub fn draw_tent_shadow(pen: Pen, tent: Tent, color: Str, offset: fn(Point) -> P
 }
 
 pub fn draw_ropes(pen: Pen, ropes: [Rope]) {
+  claim every rope in ropes { rule(line: rope.line) called }
+
   for rope in ropes { rule(pen, rope.line, 12.0, "rgb(25 45 25 / 0.4)") }
   for rope in ropes {
     rule(pen, rope.line, 7.0, "#fffbea")

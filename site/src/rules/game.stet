@@ -92,6 +92,13 @@ pub proof fn every_trip_wakes_somebody(game: Game) {
   }
 }
 
+spec fn Game.is_ready_to_stride(self, elapsed: Int) -> Bool {
+  @phase == :dark
+    and not @walk.is_home()
+    and @motion != :standing
+    and @time_in_motion + elapsed >= @motion.time
+}
+
 pub spec fn Game.is_on_show(self) -> Bool { @phase is :sweeping | :flickering | :morning }
 
 pub fn Game.new(night: Night, take campsite: Campsite) -> Game {
@@ -103,6 +110,15 @@ pub fn Game.new(night: Night, take campsite: Campsite) -> Game {
 
 // Plays one frame.
 pub fn Game.advance(edit self, elapsed: Milliseconds, edit steering: Steering) -> List<Cue> {
+  // The night gets on: the beam moves, and a stride that's due goes where the player steers it.
+  claim if old @phase == :sweeping { @phase == :flickering or @sweep.aim > old @sweep.aim }
+  claim if (old self).is_ready_to_stride(elapsed)
+      and (old steering).pace(old @walk.position()) is some(pace) {
+    target = old @walk.position().plus(pace)
+    @walk.position()
+      == if @walk.layout.obstacle_at(target) is none { target } else { old @walk.position() }
+  }
+
   // A frame takes one stride at most, and never spends a high step for the player.
   claim @walk.strides.size <= old @walk.strides.size + 1
   claim @walk.high_steps == old @walk.high_steps
