@@ -72,6 +72,17 @@ test "two keys that are pressed a moment apart make one diagonal stride" {
   expect (game.walk.position().x, game.walk.position().y) == (120, 620)
 }
 
+test "a key still works after it was pressed at the same moment as its opposite" {
+  var game = game_in_the_dark(), steering = Steering()
+  for key in ["ArrowLeft", "ArrowRight"] { steering.press_key(key) }
+  _ = play(edit game, edit steering, 100)
+  for key in ["ArrowLeft", "ArrowRight"] { steering.release_key(key) }
+  _ = play(edit game, edit steering, 1000)
+  steering.press_key("ArrowRight")
+  _ = play(edit game, edit steering, 1000)
+  expect game.walk.position() == Point { x: 220, y: 600 }
+}
+
 test "bumping into a tent or the hedge takes back no stride, trip or high step" {
   (obstacle, key) = each((Obstacle.tent, "ArrowUp"), (Obstacle.hedge, "ArrowDown"))
   var game = game_in_the_dark(), steering = Steering()
