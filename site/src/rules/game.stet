@@ -45,6 +45,7 @@ pub type Game {
   pub readonly motion: Motion = :standing,
   pub readonly time_in_motion: Int = 0,
 }
+  claim @time_in_motion >= 0
   // The field that's walked is the one that was verified, at every moment of the night.
   claim identical(@walk.layout, @campsite.solution.layout)
   claim @walk.allowance == @campsite.solution.allowance
@@ -118,6 +119,16 @@ pub fn Game.advance(edit self, elapsed: Milliseconds, edit steering: Steering) -
     @walk.position()
       == if @walk.layout.obstacle_at(target) is none { target } else { old @walk.position() }
   }
+
+  // A camper who's standing sets off when they're steered, and no old tap waits to get in the way.
+  claim if old @phase == :dark
+      and old @motion == :standing
+      and not old @walk.is_home()
+      and (old steering).pace(old @walk.position()) is not none {
+    @motion == :leaning
+  }
+
+  claim if @phase == :dark and @motion == :standing { steering.has_no_taps() }
 
   // A frame takes one stride at most, and never spends a high step for the player.
   claim @walk.strides.size <= old @walk.strides.size + 1
@@ -201,7 +212,7 @@ fn Game.feel_the_way(edit self, edit steering: Steering) -> List<Cue> {
 }
 
 fn Game.stride(edit self, pace: Pace) -> List<Cue> {
-  proved require @phase == :dark
+  proved require @phase == :dark, @time_in_motion >= @motion.time
 
   (trips_before, is_high) = (@walk.trips.size, @walk.is_stepping_high())
   if @walk.stride(pace) is some(obstacle) {
@@ -221,6 +232,8 @@ fn Game.stride(edit self, pace: Pace) -> List<Cue> {
 // The time that the last motion ran over counts toward this one, so that the camper walks at the
 // same speed on any screen.
 fn Game.begin(edit self, motion: Motion) {
+  proved require @time_in_motion >= @motion.time
+
   @time_in_motion = if @motion == :standing { 0 } else { @time_in_motion - @motion.time }
   @motion = motion
 }

@@ -1,4 +1,5 @@
 import ./campsite { small_campsite }
+import ./compass { Direction }
 import ./geometry { Point }
 import ./pitching { pitch }
 import ./route { find_route }
@@ -81,6 +82,44 @@ test "a key still works after it was pressed at the same moment as its opposite"
   steering.press_key("ArrowRight")
   _ = play(edit game, edit steering, 1000)
   expect game.walk.position() == Point { x: 220, y: 600 }
+}
+
+type Fumble = press(Key) | release(Key) | frame
+type Key = left | right | up | down
+
+table code_of(key: Key) -> Str {
+  :left  => "ArrowLeft"
+  :right => "ArrowRight"
+  :up    => "ArrowUp"
+  :down  => "ArrowDown"
+}
+
+// These are too few to take the camper anywhere near the hedge.
+type Fumbles = List<Fumble> where it.size <= 12
+
+test "once the keys are let go and the camper has stopped, the next tap is just its own stride" (
+  fumbles: Fumbles,
+) {
+  var game = game_in_the_dark(), steering = Steering()
+  steering.press_key("ArrowRight")
+  _ = play(edit game, edit steering, 600)
+  steering.release_key("ArrowRight")
+  _ = play(edit game, edit steering, 400)
+  for fumble in fumbles {
+    match fumble {
+      :press(key) => steering.press_key(code_of(key))
+      :release(key) => steering.release_key(code_of(key))
+      :frame => _ = game.advance(20, edit steering)
+    }
+  }
+
+  for key in Key.all { steering.release_key(code_of(key)) }
+  _ = play(edit game, edit steering, 1000)
+  before = game.walk.position()
+  offset = each(Direction.all).pace()
+  tap_toward(offset, edit steering)
+  _ = play(edit game, edit steering, 1000)
+  expect game.walk.position() == before.plus(offset)
 }
 
 test "bumping into a tent or the hedge takes back no stride, trip or high step" {

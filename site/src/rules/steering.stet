@@ -46,7 +46,11 @@ pub fn Steering.move_pointer(edit self, point: Point) {
 
 pub fn Steering.release_pointer(edit self) { @held_point = none }
 
+pub spec fn Steering.has_no_taps(self) -> Bool { @tapped_keys.size == 0 and @tapped_point is none }
+
 pub fn Steering.forget_taps(edit self) {
+  claim @has_no_taps()
+
   @tapped_keys = Set()
   @tapped_point = none
 }
