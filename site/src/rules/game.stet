@@ -202,7 +202,8 @@ fn Game.feel_the_way(edit self, edit steering: Steering) -> List<Cue> {
   // Nobody presses two keys at quite the same moment. Leaning before the first stride leaves time
   // for the second, so that a diagonal doesn't begin with a straight stride.
   if @motion == :standing {
-    if steering.pace(@walk.position()) is not none { @begin(:leaning) }
+    // Taps that cancel out are over. If they were kept, they'd cancel the next key too.
+    if steering.pace(@walk.position()) is none { steering.forget_taps() } else { @begin(:leaning) }
     return []
   }
 
