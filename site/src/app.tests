@@ -113,6 +113,16 @@ test "on a phone, one finger steers while another steps high, and everything fit
   expect tab.bounding_box(css("#field")).y >= 0.0
 }
 
+test "on a small phone that's held sideways, the big button is on the screen" {
+  set_time_limit(120s)
+  tab = open_at(monday)
+  tab.resize(640, 360)
+  tab.click("Switch on the flashlight")
+  wait(800ms)
+  button = tab.bounding_box("Step high")
+  expect 0.0 <= button.y and button.y + button.height <= 360.0
+}
+
 test "no amount of clicking about breaks the page" {
   set_time_limit(120s)
   open_in_the_dark(monday).run_random_steps(40)
