@@ -123,6 +123,47 @@ test "on a small phone that's held sideways, the big button is on the screen" {
   expect 0.0 <= button.y and button.y + button.height <= 360.0
 }
 
+// The whole field shows at a size that can be read, and so does a thumb's worth of the big button.
+fn is_playable(tab: BrowserTab, width: Int, height: Int) -> Bool {
+  (field, button) = (tab.bounding_box(css("#field")), tab.bounding_box("Step high"))
+  field.width >= 200.0
+    and field.y >= 0.0
+    and field.y + field.height <= F64(height)
+    and min(button.y + button.height, F64(height)) - max(button.y, 0.0) >= 44.0
+    and [field, button].all(box => box.x >= 0.0 and box.x + box.width <= F64(width))
+    and not tab.overflows_horizontally(css("html"))
+}
+
+test "the field and the big button are on any screen from 320 by 480, either way up" {
+  set_time_limit(120s)
+
+  // Friday has the most high steps to show.
+  tab = open_in_the_dark("/?night=friday&pitch=1")
+  var unplayable = List<(Int, Int)>()
+  for width in [320, 375, 480, 568, 640, 667, 768, 844, 1920] {
+    for height in [300, 360, 480, 553, 640, 1080] {
+      if width < 480 and height < 480 { continue }
+      tab.resize(width, height)
+      if not is_playable(tab, width, height) { unplayable.push((width, height)) }
+    }
+  }
+
+  expect unplayable == []
+}
+
+test "they're on a short screen too when a night is begun from the foot of the morning's report" {
+  set_time_limit(120s)
+  (width, height) = each((480, 300), (844, 300), (320, 480))
+  tab = open_in_the_dark("/?night=sunday&pitch=5")
+  tab.resize(width, height)
+  tab.click("Give up and sleep on the grass")
+  wait(2s)
+  expect not tab.overflows_horizontally(css("html"))
+  tab.click("Switch on the flashlight")
+  wait(800ms)
+  expect is_playable(tab, width, height)
+}
+
 test "no amount of clicking about breaks the page" {
   set_time_limit(120s)
   open_in_the_dark(monday).run_random_steps(40)
