@@ -11,7 +11,8 @@
 /* The field takes all the height that it can, and the panel sits beside it. */
 .game {
   --panel-width: 21.5rem;
-  --field-width: min(100vw - var(--panel-width) - 5rem, (100dvh - 5.5rem) * 1.25);
+  --gutters: 5rem;
+  --field-width: min(100vw - var(--panel-width) - var(--gutters), (100dvh - 5.5rem) * 1.25);
   box-sizing: border-box;
   display: grid;
   grid-template: "stage header" auto "stage panel" 1fr / var(--field-width) var(--panel-width);
@@ -31,13 +32,13 @@
 .game h1 { margin: 0 auto 0 0; font-size: 1.6rem; }
 
 .stage { grid-area: stage; position: sticky; top: 1.25rem; align-self: start; }
-canvas { display: block; width: 100%; border-radius: 14px; background: #060812; box-shadow: 0 0 0 1px #ffffff2b; scroll-margin: 4rem; }
+canvas { display: block; width: 100%; border-radius: 14px; background: #060812; box-shadow: 0 0 0 1px #ffffff2b; }
 canvas, .step-high { touch-action: none; user-select: none; -webkit-user-select: none; }
 
 .panel { grid-area: panel; display: flex; flex-direction: column; gap: 1.1rem; min-width: 0; }
 .panel :is(h2, p, ol, ul) { margin: 0; }
 .lead { font: 1.15rem/1.4 var(--font-heading); }
-.big { min-height: 3.25rem; gap: 0.6rem; font-size: 1.05rem; }
+.big { min-height: 3.25rem; gap: 0.6rem; font-size: 1.05rem; white-space: normal; }
 
 .how-to { display: grid; gap: 0.6rem; padding-left: 1.3rem; color: #b9bdd0; }
 .how-to strong, .how-to ::marker { color: #ffd873; }
@@ -99,12 +100,22 @@ canvas, .step-high { touch-action: none; user-select: none; -webkit-user-select:
 .nights button { display: grid; justify-items: center; gap: 0.1rem; min-width: 0; padding: 0.4rem 0; border-radius: 8px; font-size: 0.85rem; background: light-dark(#6b4e1a14, #ffffff0d); }
 .nights button:hover { background: light-dark(#6b4e1a26, #ffffff1f); }
 .nights [aria-pressed="true"] { font-weight: bold; box-shadow: inset 0 0 0 2px #f2b134; }
-.nights .stars svg { width: 0.7rem; height: 0.7rem; }
+.nights .stars svg { width: min(0.7rem, 100%); height: 0.7rem; }
 
 .extras { display: flex; flex-wrap: wrap; justify-content: space-between; align-items: center; gap: 0.5rem; }
 
+/* A small phone that's held sideways has no room under the field, so the panel gets thinner. */
+@media (max-width: 48rem) {
+  .game {
+    --panel-width: max(15rem, 45vw);
+    --gutters: 2.5rem;
+    column-gap: 1rem;
+    padding-inline: 0.75rem;
+  }
+}
+
 /* On an upright screen the panel goes under the field, with the big button near a thumb. */
-@media (max-aspect-ratio: 1 / 1), (max-width: 40rem) {
+@media (max-aspect-ratio: 1 / 1) {
   .game {
     grid-template: "header" auto "stage" auto "panel" 1fr / min(100%, 72dvh);
     gap: 0.5rem;
@@ -113,7 +124,9 @@ canvas, .step-high { touch-action: none; user-select: none; -webkit-user-select:
 
   .game > header, .panel { padding-inline: 0.6rem; }
   .game h1 { font-size: 1.35rem; }
-  .stage { position: relative; top: 0; }
+
+  /* On a short screen the field shrinks, to leave room for the big button. */
+  .stage { position: relative; top: 0; justify-self: center; width: min(100%, (100dvh - 16rem) * 1.25); }
   .caption { margin-top: 0.4rem; font-size: 0.95rem; }
   .step-high { min-height: 5.5rem; }
 }

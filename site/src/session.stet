@@ -49,7 +49,9 @@ pub fn start() {
   @shows_route = false
   @remarks = []
   sound.wake_up()
-  Window.scroll_into_view("field")
+
+  // The field and the big button are both in view from the top of the page.
+  Window.scroll("html", 0, 0)
 }
 
 pub fn advance(elapsed: Milliseconds) {
