@@ -41,3 +41,15 @@ test "choosing another night puts the dare aside, and a broken link is just the 
   tab.visit("/?night=monday&pitch=99999999999999999999")
   expect not tab.is_visible(invitation) and tab.is_enabled("Switch on the flashlight")
 }
+
+test "the notice of a copied link doesn't hide the next night's ropes" {
+  set_time_limit(120s)
+  tab = open_at(monday)
+  tab.resize(568, 320)
+  _ = sleep_out(tab)
+  tab.click("Dare a friend")
+  tab.press("f")
+  wait(2s)
+  field = tab.bounding_box(css("#field"))
+  expect not tab.bounding_boxes(css(".toast")).any(toast => toast.overlaps(field))
+}
