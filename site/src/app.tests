@@ -1,4 +1,4 @@
-import test_tabs { BrowserTab, css, open_blank_tab, wait }
+import test_tabs { BrowserTab, css, open_blank_tab, role, wait }
 import ./helpers { monday, open_at, open_in_the_dark, wait_for_the_dark, walk }
 
 with test_tabs
@@ -162,6 +162,28 @@ test "they're on a short screen too when a night is begun from the foot of the m
   tab.click("Switch on the flashlight")
   wait(800ms)
   expect is_playable(tab, width, height)
+}
+
+test "no notice or tooltip is over the field while the flashlight is on" {
+  set_time_limit(120s)
+  (width, height) = each((480, 300), (844, 390), (320, 480))
+  tab = open_in_the_dark(monday)
+  tab.resize(width, height)
+  tab.set_storage_full(true)
+  tab.click("Give up and sleep on the grass")
+  wait(2s)
+  for _ in 0..3 { tab.press_in("Dare a friend", "enter") }
+  wait(100ms)
+  expect tab.count(css(".toast")) == 3
+  tab.press("f")
+  wait(1s)
+  tab.hover("Turn the sound off")
+  wait(1s)
+  expect tab.is_visible(role(:tooltip)) and tab.is_visible(role(:alert))
+  field = tab.bounding_box(css("#field"))
+  for floating in [css(".toast"), role(:tooltip), role(:alert)] {
+    expect tab.bounding_boxes(floating).filter(box => box.overlaps(field)) == []
+  }
 }
 
 test "no amount of clicking about breaks the page" {
