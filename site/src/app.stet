@@ -1,4 +1,5 @@
 import icons { Icon }
+import widgets/floating
 import widgets/shortcuts
 import widgets/toasts
 import widgets/tooltips
@@ -90,8 +91,9 @@ view Page() {
     </header>
     <Stage/>
     <Panel/>
-    <toasts.ToastList/>
-    <tooltips.Tooltips/>
+    // Nothing may float over the field during a night, since it could hide a rope.
+    if not @is_night { <toasts.ToastList/> }
+    <tooltips.Tooltips placement={floating.Placement { side: :left, align: :center }}/>
   </main>
 }
 

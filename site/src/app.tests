@@ -1,5 +1,5 @@
 import test_tabs { BrowserTab, css, open_blank_tab, role, wait }
-import ./helpers { monday, open_at, open_in_the_dark, wait_for_the_dark, walk }
+import ./helpers { is_over_the_field, monday, open_at, open_in_the_dark, wait_for_the_dark, walk }
 
 with test_tabs
 
@@ -180,10 +180,9 @@ test "no notice or tooltip is over the field while the flashlight is on" {
   tab.hover("Turn the sound off")
   wait(1s)
   expect tab.is_visible(role(:tooltip)) and tab.is_visible(role(:alert))
-  field = tab.bounding_box(css("#field"))
-  for floating in [css(".toast"), role(:tooltip), role(:alert)] {
-    expect tab.bounding_boxes(floating).filter(box => box.overlaps(field)) == []
-  }
+  expect not is_over_the_field(tab, css(".toast"))
+  expect not is_over_the_field(tab, role(:tooltip))
+  expect not is_over_the_field(tab, role(:alert))
 }
 
 test "no amount of clicking about breaks the page" {

@@ -41,6 +41,11 @@ pub fn colors_at(tab: BrowserTab, points: [Point]) -> List<TestColor> {
   points.map(point => tab.color_at(css(canvas), F64(point.x) * scale, F64(point.y) * scale))
 }
 
+pub fn is_over_the_field(tab: BrowserTab, target: Str) -> Bool {
+  field = tab.bounding_box(css(canvas))
+  tab.is_visible(target) and tab.bounding_boxes(target).any(box => box.overlaps(field))
+}
+
 pub fn is_black(color: TestColor) -> Bool { (color.r, color.g, color.b) == (6, 8, 18) }
 
 // On this campsite the camper starts at (120, 732), and bed is 41 strides due east. Tomasz's rope

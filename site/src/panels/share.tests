@@ -1,5 +1,5 @@
 import test_tabs { BrowserTab, css, wait }
-import ../helpers { monday, open_at, wait_for_the_dark }
+import ../helpers { is_over_the_field, monday, open_at, wait_for_the_dark }
 
 with test_tabs
 
@@ -50,6 +50,5 @@ test "the notice of a copied link doesn't hide the next night's ropes" {
   tab.click("Dare a friend")
   tab.press("f")
   wait(2s)
-  field = tab.bounding_box(css("#field"))
-  expect not tab.bounding_boxes(css(".toast")).any(toast => toast.overlaps(field))
+  expect not is_over_the_field(tab, css(".toast"))
 }
