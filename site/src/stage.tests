@@ -95,6 +95,18 @@ test "the camper walks to a pointer that's held down, and stops when the touch i
   expect has_foot_at(tab, 450, 732) and not has_foot_at(tab, 480, 732)
 }
 
+test "a second finger that brushes the field doesn't stop the camper" {
+  set_time_limit(120s)
+  tab = open_in_the_dark(monday)
+  scale = scale_of(tab)
+  tab.finger_down(css(canvas), 420.0 * scale, 732.0 * scale)
+  wait(500ms)
+  tab.finger_down(css(canvas), 900.0 * scale, 732.0 * scale, finger: 2)
+  tab.finger_up(finger: 2)
+  wait(3s)
+  expect has_foot_at(tab, 420, 732)
+}
+
 test "a key that's held when the window is left doesn't keep the camper walking" {
   set_time_limit(120s)
   tab = open_in_the_dark(monday)
