@@ -107,6 +107,26 @@ test "a second finger that brushes the field doesn't stop the camper" {
   expect has_foot_at(tab, 420, 732)
 }
 
+test "whichever of two fingers moves or lifts, the camper heads for the latest that's still down" {
+  set_time_limit(120s)
+  (moved, lifted, goal) = each(
+    (1, none, 300),
+    (2, none, 360),
+    (1, some(1), 300),
+    (2, some(1), 360),
+    (1, some(2), 360),
+    (2, some(2), 240),
+  )
+  tab = open_in_the_dark(monday)
+  scale = scale_of(tab)
+  tab.finger_down(css(canvas), 240.0 * scale, 732.0 * scale, finger: 1)
+  tab.finger_down(css(canvas), 300.0 * scale, 732.0 * scale, finger: 2)
+  tab.finger_move(css(canvas), 360.0 * scale, 732.0 * scale, finger: moved)
+  if lifted is some(finger) { tab.finger_up(finger: finger) }
+  wait(3s)
+  expect has_foot_at(tab, goal, 732) and not has_foot_at(tab, goal + 30, 732)
+}
+
 test "a key that's held when the window is left doesn't keep the camper walking" {
   set_time_limit(120s)
   tab = open_in_the_dark(monday)
