@@ -93,11 +93,11 @@ pub fn press_key(key: Str) { @steering.press_key(key) }
 
 pub fn release_key(key: Str) { @steering.release_key(key) }
 
-pub fn press_pointer(point: Point) { @steering.press_pointer(point) }
+pub fn press_pointer(id: Int, point: Point) { @steering.press_pointer(id, point) }
 
-pub fn move_pointer(point: Point) { @steering.move_pointer(point) }
+pub fn move_pointer(id: Int, point: Point) { @steering.move_pointer(id, point) }
 
-pub fn release_pointer() { @steering.release_pointer() }
+pub fn release_pointer(id: Int) { @steering.release_pointer(id) }
 
 pub fn let_go() { @steering = Steering() }
 

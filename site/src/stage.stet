@@ -76,10 +76,10 @@ pub view Stage() {
       role="img"
       aria-label="The campsite"
       on.mount={await animate(element)}
-      on.pointerdown={if event.button == 0 { session.press_pointer(point_of(event)) }}
-      on.pointermove={session.move_pointer(point_of(event))}
-      on.pointerup={session.release_pointer()}
-      on.pointercancel={session.release_pointer()}
+      on.pointerdown={if event.button == 0 { session.press_pointer(event.id, point_of(event)) }}
+      on.pointermove={session.move_pointer(event.id, point_of(event))}
+      on.pointerup={session.release_pointer(event.id)}
+      on.pointercancel={session.release_pointer(event.id)}
     ></canvas>
     <Remarks/>
     <p class="caption" role="status">{caption(tonight.game)}</p>

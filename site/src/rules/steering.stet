@@ -15,11 +15,15 @@ table direction_of(key: Str) -> Direction? {
 // The camper stops this close to the pointer, and so doesn't pace back and forth over it.
 const near_enough = 20.0
 
+// A finger, or the mouse, that's down on the field.
+data Pointer { id: Int, point: Point }
+
 // A tap can be over before the next stride is due, so it's remembered until then.
 pub type Steering {
   held_keys: Set<Text> = Set(),
   tapped_keys: Set<Text> = Set(),
-  held_point: Point? = none,
+  // The last one to go down is the one that steers.
+  held_pointers: List<Pointer> = [],
   tapped_point: Point? = none,
 }
 
@@ -35,16 +39,21 @@ pub fn Steering.press_key(edit self, key: Str) {
 
 pub fn Steering.release_key(edit self, key: Str) { _ = @held_keys.swap_remove(key) }
 
-pub fn Steering.press_pointer(edit self, point: Point) {
-  @held_point = point
+pub fn Steering.press_pointer(edit self, id: Int, point: Point) {
+  @release_pointer(id)
+  @held_pointers.push(Pointer { id, point })
   @tapped_point = point
 }
 
-pub fn Steering.move_pointer(edit self, point: Point) {
-  if @held_point is not none { @held_point = point }
+pub fn Steering.move_pointer(edit self, id: Int, point: Point) {
+  for edit pointer in @held_pointers {
+    if pointer.id == id { pointer.point = point }
+  }
 }
 
-pub fn Steering.release_pointer(edit self) { @held_point = none }
+pub fn Steering.release_pointer(edit self, id: Int) {
+  @held_pointers.retain(pointer => pointer.id != id)
+}
 
 pub spec fn Steering.has_no_taps(self) -> Bool { @tapped_keys.size == 0 and @tapped_point is none }
 
@@ -58,7 +67,7 @@ pub fn Steering.forget_taps(edit self) {
 // The stride that the player is asking for, if any. Keys win over the pointer.
 pub fn Steering.pace(self, position: Point) -> Pace? {
   if @heading() is some(direction) { return direction.pace() }
-  pace_toward(position, @held_point else try @tapped_point)
+  pace_toward(position, @held_pointers.last()?.point else try @tapped_point)
 }
 
 // The same, but it uses up any taps.

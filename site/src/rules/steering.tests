@@ -30,11 +30,11 @@ test "two keys go between them, and opposite keys cancel" {
 
 test "the camper follows the pointer only while it's down, and stops on reaching it" {
   var steering = Steering()
-  steering.move_pointer(Point { x: 0, y: 0 })
+  steering.move_pointer(1, Point { x: 0, y: 0 })
   expect steering.take_pace(here) is none
-  steering.press_pointer(Point { x: 800, y: 900 })
+  steering.press_pointer(1, Point { x: 800, y: 900 })
   expect steering.take_pace(here) == Point { x: 18, y: 24 }
-  steering.move_pointer(Point { x: 510, y: 505 })
+  steering.move_pointer(1, Point { x: 510, y: 505 })
   expect steering.take_pace(here) is none
 }
 
