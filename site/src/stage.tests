@@ -168,3 +168,16 @@ test "the morning's map marks each thing where it happened" {
   expect is_rope_colored(tab, Point { x: 750, y: 577 })
     and is_rope_colored(tab, Point { x: 775, y: 872 })
 }
+
+fn sleep_here(tab: BrowserTab) {
+  tab.click("Give up and sleep on the grass")
+  wait(4s)
+}
+
+test "a trip is on the map even if the camper lay down right after it" {
+  set_time_limit(120s)
+  tab = open_in_the_dark(monday)
+  walk(tab, "right", 18)
+  sleep_here(tab)
+  expect is_painted(tab, 653, 732, (224, 49, 39))
+}
