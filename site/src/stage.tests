@@ -181,3 +181,21 @@ test "a trip is on the map even if the camper lay down right after it" {
   sleep_here(tab)
   expect is_painted(tab, 653, 732, (224, 49, 39))
 }
+
+test "no other kind of mark is hidden by the camper who lay down on it" {
+  set_time_limit(120s)
+
+  // These end at a near miss, a needless high step, a good one, and a remembered rope's tie.
+  (low, high, x, color) = each(
+    (17, 0, 608, (255, 140, 26)),
+    (4, 4, 380, (185, 138, 245)),
+    (16, 4, 740, (255, 224, 102)),
+    (16, 3, 653, (22, 89, 201)),
+  )
+  tab = open_in_the_dark(monday)
+  walk(tab, "right", low)
+  if high > 0 { tab.press("space") }
+  walk(tab, "right", high)
+  sleep_here(tab)
+  expect is_painted(tab, x, 732, color)
+}
