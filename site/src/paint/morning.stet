@@ -24,13 +24,9 @@ pub fn draw_morning(pen: Pen, edit scenery: Scenery, walk: Walk, review: Review,
   replay_time = (walk.strides.size * time_per_stride).clamp(1, longest_replay)
   shown = (time - dawn_time).clamp(0, replay_time) * walk.strides.size / replay_time
   draw_trail(pen, walk, review, shown)
-  draw_memories(pen, walk, review, shown)
+  draw_tags(pen, walk, review, shown)
   draw_names(pen, walk, shown)
   draw_mishaps(pen, review, shown)
-  if shown == walk.strides.size and not walk.is_home() {
-    label(pen, "You, zzz", walk.position(), 28.0, "white", "#3b3350")
-  }
-
   if time < dawn_time { cover(pen, darkness(1.0 - F64(time) / F64(dawn_time))) }
 }
 
@@ -74,9 +70,18 @@ fn draw_names(pen: Pen, walk: Walk, shown: Int) {
   }
 }
 
-fn draw_memories(pen: Pen, walk: Walk, review: Review, shown: Int) {
+// Each tag stands clear of the walk, so that it hides nothing that happened there.
+fn draw_tags(pen: Pen, walk: Walk, review: Review, shown: Int) {
   var busy = walk.layout.tents.map(tent => tent.center) + walk.strides.map(stride => stride.path.to)
-  if not walk.is_home() { busy.extend(tag_at(walk.position())) }
+  if not walk.is_home() {
+    spot = spot_for_tag(walk.position(), busy)
+    busy.extend(tag_at(spot))
+    if shown == walk.strides.size {
+      marks.draw_tag_string(pen, walk.position(), spot)
+      label(pen, "You, zzz", spot, 28.0, "white", "#3b3350")
+    }
+  }
+
   for step in review.high_steps {
     guess = step.guess else continue
     if step.end > shown { break }

@@ -1,4 +1,4 @@
-// Finds room on the morning's map for the tag that goes with each remembered rope.
+// Finds room on the morning's map for a tag, such as the one that goes with a remembered rope.
 import math { tau }
 import ../rules/geometry { Point }
 import ../rules/layout { field_height, field_width }
