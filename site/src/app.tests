@@ -84,6 +84,13 @@ test "Space steps high even when another button has the focus" {
   expect left(tab) == ["2 high steps left"] and tab.is_visible("Turn the sound on")
 }
 
+test "Space steps high while Shift is down" {
+  set_time_limit(120s)
+  tab = open_in_the_dark(monday)
+  tab.press("shift+space")
+  expect left(tab) == ["2 high steps left"]
+}
+
 test "on a phone, one finger steers while another steps high, and everything fits" {
   set_time_limit(120s)
   tab = open_blank_tab()
