@@ -91,6 +91,20 @@ test "Space steps high while Shift is down" {
   expect left(tab) == ["2 high steps left"]
 }
 
+test "whatever else is held, Space steps high if the arrow keys walk" {
+  set_time_limit(120s)
+  modifier = each("shift", "ctrl", "alt", "meta")
+  tab = open_in_the_dark(monday)
+  tab.focus("Turn the sound off")
+  walk(tab, "{modifier}+up", 1)
+  tab.press("{modifier}+space")
+  has_stepped_high = left(tab) == ["2 high steps left"]
+  if has_stepped_high { expect tab.is_visible("Turn the sound off") }
+  tab.click("Give up and sleep on the grass")
+  wait(2s)
+  expect has_stepped_high == tab.has_text(css("#story"), "You walked 0.3 m")
+}
+
 test "on a phone, one finger steers while another steps high, and everything fits" {
   set_time_limit(120s)
   tab = open_blank_tab()
