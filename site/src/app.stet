@@ -40,14 +40,21 @@ live is_night = tonight.phase is some(phase) and phase != :morning
 
 type Command = step_high | start | toggle_sound
 
-live commands = [
-  if @is_night {
-    shortcuts.Command { id: Command.step_high, label: "Step high", keys: "space" }
-  } else {
-    shortcuts.Command { id: Command.start, label: "Switch on the flashlight", keys: "f" }
-  },
-  shortcuts.Command { id: Command.toggle_sound, label: "Sound", keys: "m" },
-]
+const sound_command = shortcuts.Command { id: Command.toggle_sound, label: "Sound", keys: "m" }
+
+// The camper walks on while Shift is down, so Space has to work then too.
+live commands: List<shortcuts.Command<Command>> = if @is_night {
+  [
+    shortcuts.Command { id: Command.step_high, label: "Step high", keys: "space" },
+    shortcuts.Command { id: Command.step_high, label: "Step high", keys: "shift+space" },
+    sound_command,
+  ]
+} else {
+  [
+    shortcuts.Command { id: Command.start, label: "Switch on the flashlight", keys: "f" },
+    sound_command,
+  ]
+}
 
 var listener = shortcuts.Listener()
 
