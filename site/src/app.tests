@@ -43,6 +43,13 @@ test "the button costs one high step however long it's held, and they run out" {
   }
 }
 
+test "a right click on the button spends no high step" {
+  set_time_limit(120s)
+  tab = open_in_the_dark(monday)
+  tab.right_click("Step high")
+  expect left(tab) == ["3 high steps left"]
+}
+
 test "each stumble wakes the rope's owner, and a high step wakes nobody" {
   set_time_limit(120s)
   tab = open_in_the_dark(monday)
