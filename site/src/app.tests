@@ -50,6 +50,26 @@ test "a right click on the button spends no high step" {
   expect left(tab) == ["3 high steps left"]
 }
 
+test "a right click does nothing on any of the night’s controls" {
+  set_time_limit(120s)
+  tab = open_in_the_dark(monday)
+  before = tab.screen()
+  for target in [
+    css("#field"),
+    "Turn the sound off",
+    "Step high",
+    "Give up and sleep on the grass",
+  ] {
+    tab.right_click(target)
+    wait(500ms)
+    expect tab.screen() == before
+  }
+
+  tab.click("Give up and sleep on the grass")
+  wait(2s)
+  expect tab.texts(css("#story")) == ["You walked 0.0 m and woke nobody."]
+}
+
 test "each stumble wakes the rope's owner, and a high step wakes nobody" {
   set_time_limit(120s)
   tab = open_in_the_dark(monday)
