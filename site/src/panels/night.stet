@@ -27,7 +27,7 @@ pub view NightPanel(game: Game) {
       aria-label="Step high"
       class.spent={@left == 0}
       disabled={not @is_dark}
-      on.pointerdown={tonight.step_high()}
+      on.pointerdown={if event.button == 0 { tonight.step_high() }}
       on.click={if event.click_count == 0 { tonight.step_high() }}
     >
       "Step high" <KeyCaps keys="space"/>
