@@ -29,12 +29,16 @@ friend" copies a link to the one that you just walked.
   off is two trips from one side and none from the other, and going on over is always one.
 - Tents and the hedge stop you, but trip and wake nobody. If you're lost, you can sleep on the grass.
 - A press in the middle of a high step costs nothing. A high step that clears no rope is *needless*.
-- A *near miss* is an ordinary stride within 30 cm of a rope that you then leave without crossing.
+- A *near miss* is an ordinary stride within 30 cm of a rope that you then leave, or end the night
+  beside, without crossing.
 - The middle of a high step is taken as where you remembered a rope. It's compared with the nearest
   rope that you crossed within 2 m of walking, and if it came first, that rope *crept closer*. This is
   a guess at what you meant, and someone who steps early to be safe will get the same reading.
-- Stars, your last 50 guesses and the sound setting are kept in the browser. A friend's field earns
-  stars like any other.
+- Stars, your last 50 guesses and the sound setting are kept in the browser. A night is saved at
+  sunrise, so closing the page before then loses it.
+- A friend's field earns stars like any other, and opening its link again gives the same field.
+- With two fingers on the field, the later one steers. Opposite keys cancel while they're both down.
+- The smallest screens that it's laid out for are 320 by 480 upright, and 480 by 300 sideways.
 
 ## The rules, and how they're kept
 
@@ -61,9 +65,10 @@ campsite is made: a search proposes a route, and that's walked by the player's o
 proved that no campsite can exist unless such a walk got home without a trip, in strides that the
 arrow keys make, and that the player is allowed at least as many high steps. It's proved that home
 is within 22 cm of the walls of the camper's own tent, and that only the hedge and other tents block
-a stride. For a tent that's on the grass and up to 2 m long, it's proved that you feel it where it's
-drawn, to within 5 cm. That every seed yields a campsite, that its tents are on the grass and no
-longer than that, and that pressing keys follows its route, are tested on generated seeds.
+a stride. For a tent that's on the grass and up to 2 m long, it's proved that you feel it between
+18 and 27 cm from where its walls are drawn. That every seed yields a campsite, that its tents are on
+the grass and no longer than that, and that pressing keys follows its route, are tested on generated
+seeds.
 
 **Nothing invisible during the preview can trip the player.** Only the field's ropes can trip
 anyone. A campsite is checked as it's made, and it's proved that none has a rope that's outside the
@@ -73,6 +78,7 @@ however slow the frames are. Every rope is proved to be painted, after the tents
 Turning the edges into angles is a tested claim. That the page paints each frame, and that the ropes
 then show brightly, is tested by following the pixels through one sweep for each of the seven
 nights. That no rope lies under the camper's feet is checked by the generator, and only tested.
+It's also only tested that the whole field is on the screen, with no notice or tooltip over it.
 
 **In the dark you see only your feet.** It's proved that the scenery, the tents and the ropes are
 never painted between the light going out and the morning, whatever the camper is doing, and that
@@ -84,15 +90,16 @@ do on one field.
 strides crossed a rope, that stars follow the three conditions above, and that recording a night
 never loses one. A guess is proved to be within 2 m, and to be made whenever a crossing is, given
 the distances walked. Those distances, choosing the nearest crossing, and near misses are tested
-against a slow model. The morning's map and the rest of its wording are only tested. Nobody has
-listened to the sound.
+against a slow model. The morning's map, the rest of its wording, and that the stars you earned are
+the ones shown and saved, are only tested. Nobody has listened to the sound.
 
-**Where the proofs stop.** A stride that's due is proved to go where it's steered, but turning keys
-and touches into that direction, and the timing of the night, are only tested. The proofs are about
-calls that return, so they don't rule out a panic. Those about handlers and painting rest on Stet's
-experimental model of a page, and say which functions are called, not what a pixel or a view shows.
-The game can be changed only by the four functions in tonight.stet, and a fifth would need the same
-claim as they have.
+**Where the proofs stop.** It's proved that a camper who's standing sets off when they're steered
+and keeps no old tap, and that a stride that's due goes where it's steered. Turning keys and touches
+into that direction or into a high step, and the timing of the night, are only tested. The proofs are
+about calls that return, so they don't rule out a panic. Those about handlers and painting rest on
+Stet's experimental model of a page, and say which functions are called, not what a pixel or a view
+shows. The game can be changed only by the four functions in tonight.stet. A fifth would need the
+same claim as they have, and the prover wouldn't notice if that were left out.
 
 ## The code
 
