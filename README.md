@@ -15,11 +15,26 @@ this one has been tried only in Chromium.
    see only your feet. Touching any side of your own tent gets you into bed.
 3. Press Space, or the big button, where you expect a rope. A high step covers your next four
    strides of 30 cm, and you get only a few. M turns the sound off.
+4. Before sunrise, mark where you remember the first rope or tent on each of three lines. Press or
+   drag on the field, or use Left and Right (or A and D), which begin 4 m out and move 10 cm. Enter
+   confirms a mark for good, and Escape skips to the morning.
 
-The morning replays your footprints, with each trip, near miss and needless high step, and draws each
-rope where you thought it was. You get a star for getting home, a second for waking nobody, and a
-third for wasting no high step. The seven nights get harder, and every try is a new field. "Dare a
-friend" copies a link to the one that you just walked.
+The morning replays your footprints, with each trip, near miss and needless high step, and says
+whether things crept closer in your memory. You get a star for getting home, a second for waking
+nobody, and a third for wasting no high step. The seven nights get harder, and every try is a new
+field. "Dare a friend" copies a link to the one that you just walked.
+
+## How your memory is measured
+
+The lines run from your starting spot to the grass's north-east corner, due east to the hedge, and
+to the south-east corner. The *truth* is how far a line runs before it first touches a rope or any
+tent's wall, or else its whole length. An answer's *error* is the truth less your mark's distance, to
+the nearest centimeter. It's spot on up to 20 cm either way, and otherwise closer or further.
+
+The *lean* is the average error, and the *miss* is the average size of the errors. Things crept
+closer or slipped away if the lean is over 20 cm. Otherwise they wandered both ways if the miss is
+40 cm or more, and else stayed put. Only confirmed answers count, and none changes your stars. "Show
+what I remembered" puts them on the map.
 
 ## What the brief left open
 
@@ -31,11 +46,14 @@ friend" copies a link to the one that you just walked.
 - A press in the middle of a high step costs nothing. A high step that clears no rope is *needless*.
 - A *near miss* is an ordinary stride within 30 cm of a rope that you then leave, or end the night
   beside, without crossing.
-- The middle of a high step is taken as where you remembered a rope. It's compared with the nearest
-  rope that you crossed within 2 m of walking, and if it came first, that rope *crept closer*. This is
-  a guess at what you meant, and someone who steps early to be safe will get the same reading.
-- Stars, your last 50 guesses and the sound setting are kept in the browser. A night is saved at
-  sunrise, so closing the page before then loses it.
+- A high step's tag compares its middle with the nearest rope that you crossed within 2 m of walking,
+  and says how *early* or *late* it was. That has no part in the report on your memory.
+- Stars, the errors of your last 50 answers and the sound setting are kept in the browser. Stars are
+  saved by the stride that reaches bed, and answers at sunrise. The guesses that earlier versions
+  saved are dropped.
+- The line about your habit appears once three answers are kept, if some are from an earlier night.
+- Space, F, and a key or a finger that was already down when a question came up do nothing in it.
+- Trips at one spot, and high steps that are end to end on the clean route, can each be counted.
 - A friend's field earns stars like any other, and opening its link again gives the same field.
 - With two fingers on the field, the later one steers. Opposite keys cancel while they're both down.
 - The smallest screens that it's laid out for are 320 by 480 upright, and 480 by 300 sideways.
