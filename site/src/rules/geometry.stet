@@ -10,6 +10,13 @@ pub data Point { x: Coordinate, y: Coordinate }
 
 pub data Segment { from: Point, to: Point }
 
+// An exact place on a segment, which is `part` parts in `whole` of the way along it.
+pub data Fraction { part: Int, whole: Int } where 0 <= part <= whole and whole > 0
+
+pub fn Fraction.is_before(self, other: Fraction) -> Bool {
+  @part * other.whole < other.part * @whole
+}
+
 pub fn Point.plus(self, offset: Point) -> Point {
   claim result.x - @x == offset.x and result.y - @y == offset.y
 
@@ -57,6 +64,29 @@ pub fn Segment.is_crossed_by(self, path: Segment) -> Bool {
 pub fn Segment.share_of_crossing(self, path: Segment) -> F64 {
   before = F64(@side_of(path.from))
   before / (before - F64(@side_of(path.to)))
+}
+
+// How far along this segment a point is level with, times the segment's length.
+pub fn Segment.reach_of(self, point: Point) -> Int {
+  (@to.x - @from.x) * (point.x - @from.x) + (@to.y - @from.y) * (point.y - @from.y)
+}
+
+// The first point of this segment that's also on `other`. Unlike a crossing, it counts a graze from
+// either side, and a segment that lies along this one.
+pub fn Segment.first_touch(self, other: Segment) -> Fraction? {
+  require @from != @to
+
+  (first, second) = (@side_of(other.from), @side_of(other.to))
+  if min(first, second) > 0 or max(first, second) < 0 { return none }
+  if first == second {
+    (one, another, whole) = (@reach_of(other.from), @reach_of(other.to), @reach_of(@to))
+    if min(one, another) > whole or max(one, another) < 0 { return none }
+    return Fraction { part: max(min(one, another), 0), whole }
+  }
+
+  (before, after) = (other.side_of(@from), other.side_of(@to))
+  if min(before, after) > 0 or max(before, after) < 0 { return none }
+  Fraction { part: before.abs(), whole: (before - after).abs() }
 }
 
 pub fn Segment.closest_to(self, point: Point) -> Point {
@@ -163,4 +193,48 @@ pub proof fn a_footfall_changes_nothing(
 
   parts_agree(path, foot, along, whole, rope.from)
   parts_agree(path, foot, along, whole, rope.to)
+}
+
+// A touch is a point that the two have in common.
+pub proof fn a_touch_is_on_both(line: Segment, thing: Segment, touch: Fraction) {
+  require line.from != line.to, line.first_touch(thing) == touch
+
+  spec first = line.side_of(thing.from)
+  spec second = line.side_of(thing.to)
+  spec one = line.reach_of(thing.from)
+  spec another = line.reach_of(thing.to)
+  claim if first == 0 and second == 0 {
+    // The thing lies along the line, and the touch is between its ends.
+    touch.whole == line.reach_of(line.to) and min(one, another) <= touch.part <= max(one, another)
+  } else {
+    meet_at(thing, line, first.abs(), touch.part, touch.whole)
+  }
+
+  (before, after) = (thing.side_of(line.from), thing.side_of(line.to))
+  prove second - first == before - after
+  if first != second {
+    prove touch.part == before.abs() and touch.whole == (before - after).abs()
+    straddling_meets(thing, line)
+  }
+}
+
+// Wherever the two have a point in common, they're found to touch there or sooner.
+pub proof fn no_touch_is_missed(
+  line: Segment,
+  thing: Segment,
+  along_thing: Int,
+  along_line: Int,
+  whole: Int,
+) {
+  require line.from != line.to, meet_at(thing, line, along_thing, along_line, whole)
+  claim line.first_touch(thing) is some(touch) and touch.part * whole <= along_line * touch.whole
+
+  (before, after) = (thing.side_of(line.from), thing.side_of(line.to))
+  (first, second) = (line.side_of(thing.from), line.side_of(thing.to))
+  (one, another, end) = (line.reach_of(thing.from), line.reach_of(thing.to), line.reach_of(line.to))
+  measures_of_a_meeting(thing, line, along_thing, along_line, whole)
+  lies_between(first, second, 0, along_thing, whole)
+  lies_between(before, after, 0, along_line, whole)
+  is_zero_only_there(before, after, along_line, whole)
+  overlap_begins_no_later(one, another, end, along_thing, along_line, whole)
 }

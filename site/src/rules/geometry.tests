@@ -48,3 +48,26 @@ test "the gap between two segments is measured where they're closest" {
   expect line(0, 0, 30, 0).gap_to(line(12, 90, 12, 7)) == line(12, 0, 12, 7)
   expect line(0, 0, 30, 0).gap_to(line(33, 4, 90, 90)).length() == 5.0
 }
+
+test "a line touches what it crosses, grazes or runs along, and nothing beside or beyond it" {
+  (other, distance) = each<(Segment, Int?)>(
+    (line(40, -10, 60, 10), some(50)),
+    (line(30, 0, 30, 10), some(30)),
+    (line(30, 0, 30, -10), some(30)),
+    (line(30, 1, 30, 10), none),
+    (line(0, -5, 0, 5), some(0)),
+    (line(100, -5, 100, 5), some(100)),
+    (line(-1, -5, -1, 5), none),
+    (line(101, -5, 101, 5), none),
+    (line(20, 0, 70, 0), some(20)),
+    (line(-20, 0, 170, 0), some(0)),
+    (line(100, 0, 170, 0), some(100)),
+    (line(101, 0, 170, 0), none),
+    (line(-20, 0, -1, 0), none),
+    (line(20, 1, 70, 1), none),
+    (line(60, 0, 60, 0), some(60)),
+  )
+  for thing in [other, Segment { from: other.to, to: other.from }] {
+    expect line(0, 0, 100, 0).first_touch(thing).map(it => 100 * it.part / it.whole) == distance
+  }
+}

@@ -1,5 +1,5 @@
 // What's in a field: the tents, their ropes, and where the camper starts.
-import ./geometry { Coordinate, Point, Segment }
+import ./geometry { Coordinate, Fraction, Point, Segment }
 
 part lemmas/layout
 
@@ -52,6 +52,16 @@ pub fn Tent.corners(self) -> List<Point> {
   ]
 }
 
+pub fn Tent.walls(self) -> List<Segment> {
+  claim result.size == 4
+  claim every n in 0..4 {
+    result[n].from == @corners()[n] and result[n].to == @corners()[(n + 1) % 4]
+  }
+
+  corners = @corners()
+  List.filled_by(4, n => Segment { from: corners[n], to: corners[(n + 1) % 4] })
+}
+
 pub fn Tent.is_within(self, margin: Int, point: Point) -> Bool {
   (east, south) = (point.x - @center.x, point.y - @center.y)
   (@facing.x * east + @facing.y * south).abs() <= (@half_length + margin) * facing_length
@@ -82,6 +92,43 @@ pub fn Layout.obstacle_at(self, point: Point) -> Obstacle? {
   if @is_home(point) { return none }
   if @tents.any(tent => tent.is_within(elbow_room, point)) { return :tent }
   none
+}
+
+// Where a line first touches a rope or any tent's wall, or else its end.
+pub fn Layout.first_thing_on(self, line: Segment) -> Fraction {
+  require line.from != line.to
+
+  // Nothing comes before it.
+  claim every rope in @ropes { is_clear_until(result, line, rope.line) }
+  claim every tent in @tents {
+    every wall in tent.walls() { is_clear_until(result, line, wall) }
+  }
+
+  // Something is there, unless it's the end.
+  claim result.part == result.whole
+    or any rope in @ropes { line.first_touch(rope.line) == result }
+    or any tent in @tents {
+      any wall in tent.walls() { line.first_touch(wall) == result }
+    }
+
+  var first = Fraction { part: 1, whole: 1 }
+  things = @ropes.map(rope => rope.line) + @tents.flat_map(tent => tent.walls())
+  for n, thing in things {
+    invariant every earlier in things[..n] { is_clear_until(first, line, earlier) }
+
+    if line.first_touch(thing) is some(touch) and touch.is_before(first) { first = touch }
+  }
+
+  prove every tent in @tents {
+    every wall in tent.walls() { things.has(wall) }
+  }
+
+  first
+}
+
+spec fn is_clear_until(place: Fraction, line: Segment, thing: Segment) -> Bool {
+  not (line.first_touch(thing) is some(touch)
+    and touch.part * place.whole < place.part * touch.whole)
 }
 
 // Whether a point is no more than 22 cm outside any of a tent's four walls.

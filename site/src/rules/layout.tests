@@ -53,3 +53,15 @@ test "a tent that's turned covers the ground between its corners" {
   expect tent.corners().all(corner => tent.is_within(0, corner))
   expect not tent.is_within(0, Point { x: 590, y: 450 })
 }
+
+test "the first thing on a line is the nearest rope or wall, even the camper's own, or else its end" {
+  (sight, distance) = each(
+    (line(100, 600, 1500, 600), 200),
+    (line(1000, 600, -400, 600), 310),
+    (line(100, 300, 1500, 300), 200),
+    (line(800, 600, 2200, 600), 400),
+    (line(100, 100, 1500, 100), 1400),
+  )
+  first = small_field().first_thing_on(sight)
+  expect 1400 * first.part == distance * first.whole
+}
