@@ -69,12 +69,20 @@ fn react_to(cues: [Cue]) {
   for cue in cues { sound.play(cue) }
   heard = cues.filter_map(cue => remark_on(cue, playing.walk))
   if not heard.is_empty() { show_remarks(heard) }
+
+  // This is the stride that reached bed. A walk that's given up has no stars to save.
+  if playing.phase == :dark and playing.walk.is_home() { save_stars(playing.night, playing.walk) }
   if cues.has(:sunrise) { greet_the_morning(playing.night, playing.walk) }
+}
+
+fn save_stars(night: Night, walk: Walk) {
+  stars = stars_for(walk, review(walk))
+  @logbook.change(it => it.record_stars(night, stars))
 }
 
 fn greet_the_morning(night: Night, walk: Walk) {
   findings = review(walk)
-  @logbook.change(it => it.record(night, stars_for(walk, findings), findings.creeps()))
+  @logbook.change(it => it.record_creeps(findings.creeps()))
   @morning = findings
   if walk.is_home() { @chosen_night = night.next() else night }
 }

@@ -23,6 +23,20 @@ test "getting home earns stars that outlast a reload, and moves on to the next n
   expect forecast(tab) == ["Tuesday: 4 tents, 5 s of light", "3 of 21 stars"]
 }
 
+test "stars are saved by the stride that reaches bed, before there's time to say good night" {
+  set_time_limit(120s)
+  tab = open_in_the_dark(monday)
+  walk(tab, "right", 16)
+  tab.press("space")
+  walk(tab, "right", 24)
+  expect tab.stored(:local, "logbook") is none
+  tab.press("right")
+  wait(200ms)
+  expect tab.texts(css(".caption")) == ["The battery’s dead. Walk home."]
+  tab.reload()
+  expect tab.attribute(css("[aria-label=Monday] .stars"), "aria-label") == "3 of 3 stars"
+}
+
 test "giving up loses no stars, and offers the same night again" {
   set_time_limit(120s)
   tab = open_at("/")

@@ -61,13 +61,13 @@ pub type Game {
   claim every method { @carries_on(old self) }
 
 // It's the same night, and only later. The light never comes back on, and no stride, trip or high
-// step is taken back.
+// step is taken back. A walk that has ended stays as it is, and so do its stars.
 pub spec fn Game.carries_on(self, earlier: Game) -> Bool {
   @night == earlier.night
     and identical(@campsite, earlier.campsite)
     and @walk.carries_on(earlier.walk)
     and Int(@phase) >= Int(earlier.phase)
-    and (earlier.phase == :dark or identical(@walk, earlier.walk))
+    and ((earlier.phase == :dark and not earlier.walk.is_home()) or identical(@walk, earlier.walk))
 }
 
 // Each trip since `earlier` is a stumble, with a cue for the tent that its rope holds down. No
@@ -213,7 +213,7 @@ fn Game.feel_the_way(edit self, edit steering: Steering) -> List<Cue> {
 }
 
 fn Game.stride(edit self, pace: Pace) -> List<Cue> {
-  proved require @phase == :dark, @time_in_motion >= @motion.time
+  proved require @phase == :dark, not @walk.is_home(), @time_in_motion >= @motion.time
 
   (trips_before, is_high) = (@walk.trips.size, @walk.is_stepping_high())
   if @walk.stride(pace) is some(obstacle) {

@@ -22,22 +22,30 @@ pub fn Logbook.night_to_play(self) -> Night {
   Night.all.min_by(night => @stars_on(night)) else :monday
 }
 
-pub fn Logbook.record(edit self, night: Night, stars: Stars, creeps: [Int]) {
+pub fn Logbook.record_stars(edit self, night: Night, stars: Stars) {
   claim @stars_on(night) == max(old @stars_on(night), stars)
 
   // A bad night never costs a star that was already won.
   claim every other: Night { @stars_on(other) >= (old self).stars_on(other) }
 
   @best[night.name] = max(@stars_on(night), stars)
+}
+
+pub fn Logbook.record_creeps(edit self, creeps: [Int]) {
+  claim identical(@best, old @best)
+
   for creep in creeps { @creeps.push(creep) }
   @creeps.remove_range(0, max(@creeps.size - creeps_kept, 0))
 }
 
 test "the logbook keeps each night's best, and the latest creeps" {
   var logbook = Logbook {}
-  logbook.record(:monday, 2, List.filled(49, 5))
-  logbook.record(:monday, 1, [7, 8])
-  logbook.record(:wednesday, 3, [])
+  logbook.record_stars(:monday, 2)
+  logbook.record_creeps(List.filled(49, 5))
+  logbook.record_stars(:monday, 1)
+  logbook.record_creeps([7, 8])
+  logbook.record_stars(:wednesday, 3)
+  logbook.record_creeps([])
   expect logbook.total_stars() == 5 and logbook.night_to_play() == :tuesday
   expect logbook.creeps.size == 50 and logbook.creeps.last() == 8
 }
