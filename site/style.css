@@ -50,6 +50,11 @@ canvas, .step-high { touch-action: none; user-select: none; -webkit-user-select:
 .step-high { min-height: 4rem; }
 .step-high.spent { color: #9aa0ba; background: #ffffff14; }
 
+.question { gap: 0.5rem; }
+.question h2 { font-size: 1.1rem; line-height: 1.25; outline: none; }
+.question p { color: #b9bdd0; }
+.replies { display: grid; gap: 0.4rem; }
+
 .caption { margin: 0.7rem 0 0; font: italic 1.15rem/1.4 var(--font-heading); text-align: center; opacity: 0.85; }
 
 .remarks { position: absolute; inset: 0 0 auto; box-sizing: border-box; aspect-ratio: 5 / 4; display: flex; flex-direction: column; align-items: center; gap: 0.5rem; padding: 4%; pointer-events: none; }

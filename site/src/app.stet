@@ -9,6 +9,7 @@ import ./paint/tents { draw_ropes, draw_tent }
 import ./panels/evening { Evening }
 import ./panels/morning { Morning }
 import ./panels/night { NightPanel }
+import ./panels/question { QuestionPanel }
 import ./rules/game { Game }
 import ./rules/steering { steers }
 import ./session
@@ -38,12 +39,19 @@ claim never uses draw_ropes except [Scenery.draw, daylight.draw_morning]
 // Between walks, the arrow keys and Space are left to scroll the page and press its buttons.
 live is_night = tonight.phase is some(phase) and phase != :morning
 
-type Command = step_high | start | toggle_sound
+type Command = step_high | confirm | skip | start | toggle_sound
 
 const sound_command = shortcuts.Command { id: Command.toggle_sound, label: "Sound", keys: "m" }
 
-// The camper walks on while Shift is down, so Space has to work then too.
-live commands: List<shortcuts.Command<Command>> = if @is_night {
+// The arrow keys work while Shift is down, so Space and Enter have to work then too.
+live commands: List<shortcuts.Command<Command>> = if tonight.phase == some(:recalling) {
+  [
+    shortcuts.Command { id: Command.confirm, label: "That's where", keys: "enter" },
+    shortcuts.Command { id: Command.confirm, label: "That's where", keys: "shift+enter" },
+    shortcuts.Command { id: Command.skip, label: "Skip to morning", keys: "escape" },
+    sound_command,
+  ]
+} else if @is_night {
   [
     shortcuts.Command { id: Command.step_high, label: "Step high", keys: "space" },
     shortcuts.Command { id: Command.step_high, label: "Step high", keys: "shift+space" },
@@ -73,6 +81,8 @@ fn hear_key(event: KeyEvent) {
 fn run(command: Command) {
   match command {
     :step_high => tonight.step_high()
+    :confirm => session.reply(:confirm)
+    :skip => session.reply(:skip)
     :start => session.start()
     :toggle_sound => sound.toggle()
   }
@@ -108,6 +118,8 @@ view Panel() {
   if tonight.game is some(game) {
     if session.morning is some(review) {
       <Morning game={game} review={review}/>
+    } else if game.phase == :recalling {
+      <QuestionPanel quiz={game.quiz}/>
     } else {
       <NightPanel game={game}/>
     }

@@ -1,5 +1,8 @@
 import test_tabs { BrowserTab, css, open_blank_tab, role, wait }
-import ./helpers { is_over_the_field, monday, open_at, open_in_the_dark, wait_for_the_dark, walk }
+import ./helpers {
+  is_over_the_field, monday, open_at, open_in_the_dark, sleep_until_morning, wait_for_the_dark,
+  walk,
+}
 
 with test_tabs
 
@@ -65,8 +68,7 @@ test "a right click does nothing on any of the night’s controls" {
     expect tab.screen() == before
   }
 
-  tab.click("Give up and sleep on the grass")
-  wait(2s)
+  sleep_until_morning(tab)
   expect tab.texts(css("#story")) == ["You walked 0.0 m and woke nobody."]
 }
 
@@ -127,8 +129,7 @@ test "whatever else is held, Space steps high if the arrow keys walk" {
   tab.press("{modifier}+space")
   has_stepped_high = left(tab) == ["2 high steps left"]
   if has_stepped_high { expect tab.is_visible("Turn the sound off") }
-  tab.click("Give up and sleep on the grass")
-  wait(2s)
+  sleep_until_morning(tab)
   expect has_stepped_high == tab.has_text(css("#story"), "You walked 0.3 m")
 }
 
@@ -153,6 +154,7 @@ test "on a phone, one finger steers while another steps high, and everything fit
   tab.finger_move(css("#field"), 1410.0 * scale, 740.0 * scale)
   wait(9s)
   tab.finger_up()
+  tab.tap("Skip to morning")
   expect tab.texts(css("h2")) == ["Like a ghost"] and not tab.overflows_horizontally(css("html"))
 
   // The next night's button is a long way down, and its sweep mustn't be missed.
@@ -204,8 +206,7 @@ test "they're on a short screen too when a night is begun from the foot of the m
   (width, height) = each((480, 300), (844, 300), (320, 480))
   tab = open_in_the_dark("/?night=sunday&pitch=5")
   tab.resize(width, height)
-  tab.click("Give up and sleep on the grass")
-  wait(2s)
+  sleep_until_morning(tab)
   expect not tab.overflows_horizontally(css("html"))
   tab.click("Switch on the flashlight")
   wait(800ms)
@@ -218,8 +219,7 @@ test "no notice or tooltip is over the field while the flashlight is on" {
   tab = open_in_the_dark(monday)
   tab.resize(width, height)
   tab.set_storage_full(true)
-  tab.click("Give up and sleep on the grass")
-  wait(2s)
+  sleep_until_morning(tab)
   for _ in 0..3 { tab.press_in("Dare a friend", "enter") }
   wait(100ms)
   expect tab.count(css(".toast")) == 3
@@ -244,8 +244,7 @@ test "F switches on the flashlight for a new night, but there's no second look i
   tab.press("space")
   tab.press("f")
   expect left(tab) == ["2 high steps left"] and tab.is_enabled("Step high")
-  tab.click("Give up and sleep on the grass")
-  wait(2s)
+  sleep_until_morning(tab)
   tab.press("f")
   expect tab.texts(css(".caption")) == ["You feel for the switch…"]
     and tab.count(css(".spent")) == 0

@@ -23,6 +23,39 @@ pub fn open_in_the_dark(address: Str) -> BrowserTab {
   tab
 }
 
+pub fn wait_for_the_questions(tab: BrowserTab) {
+  expect becomes_true(10s, () => tab.is_visible("Skip to morning"))
+}
+
+pub fn skip_the_questions(tab: BrowserTab) {
+  wait_for_the_questions(tab)
+  tab.click("Skip to morning")
+}
+
+pub fn give_up(tab: BrowserTab) {
+  tab.click("Give up and sleep on the grass")
+  wait_for_the_questions(tab)
+}
+
+pub fn sleep_until_morning(tab: BrowserTab) {
+  give_up(tab)
+  skip_the_questions(tab)
+}
+
+// Moves the mark by the keys, so the distance has to be a multiple of 10 cm.
+pub fn mark(tab: BrowserTab, distance: Int) {
+  for _ in 0..=(distance - 400).abs() / 10 {
+    tab.press(if distance < 400 { "left" } else { "right" })
+  }
+}
+
+pub fn answer(tab: BrowserTab, distances: [Int]) {
+  for distance in distances {
+    mark(tab, distance)
+    tab.press("enter")
+  }
+}
+
 // Taps a key for each stride, and waits long enough for a high one.
 pub fn walk(tab: BrowserTab, key: Str, strides: Int) {
   for _ in 0..strides {
@@ -52,6 +85,15 @@ pub fn is_black(color: TestColor) -> Bool { (color.r, color.g, color.b) == (6, 8
 // crosses that line at x = 652.8, in the 18th stride, and Wanjiru's at x = 692.2, in the 20th.
 pub const monday = "/?night=monday&pitch=3"
 
+// On this one the camper starts at (120, 841), and the truths are 341.6, 409.7 and 143.2 cm.
+pub const saturday = "/?night=saturday&pitch=77"
+
+pub fn open_at_the_questions(address: Str) -> BrowserTab {
+  tab = open_in_the_dark(address)
+  give_up(tab)
+  tab
+}
+
 // A walk across Monday's campsite with one of everything in it:
 // - a needless high step whose middle is at x = 540, which is 113 cm short of Tomasz's rope
 // - a trip on that rope
@@ -67,5 +109,6 @@ pub fn blunder_home(tab: BrowserTab) {
   walk(tab, "up", 4)
   walk(tab, "down", 4)
   walk(tab, "right", 4)
-  wait(6s)
+  skip_the_questions(tab)
+  wait(4s)
 }

@@ -6,9 +6,10 @@ import ./rules/geometry { Point }
 import ./rules/links { Pitch }
 import ./rules/logbook { Logbook }
 import ./rules/nights { Night }
+import ./rules/quiz { Reply }
 import ./rules/remarks { Remark, remark_on }
 import ./rules/review { Review, review }
-import ./rules/steering { Steering }
+import ./rules/steering { Steering, nudge_of }
 import ./rules/sweep { Milliseconds }
 import ./rules/verdict { stars_for }
 import ./rules/walk { Walk }
@@ -59,6 +60,12 @@ pub fn advance(elapsed: Milliseconds) {
   if not cues.is_empty() { react_to(cues) }
 }
 
+// This does nothing unless a question is up.
+pub fn reply(given: Reply) {
+  cues = tonight.reply(given)
+  if not cues.is_empty() { react_to(cues) }
+}
+
 fn react_to(cues: [Cue]) {
   // No cue is dropped on its way to the player.
   claim if old tonight.game is not none {
@@ -97,11 +104,17 @@ action show_remarks(heard: List<Remark>) {
 
 pub fn show_route(is_shown: Bool) { @shows_route = is_shown }
 
-pub fn press_key(key: Str) { @steering.press_key(key) }
+pub fn press_key(key: Str) {
+  @steering.press_key(key)
+  if nudge_of(key) is some(nudge) { reply(nudge) }
+}
 
 pub fn release_key(key: Str) { @steering.release_key(key) }
 
-pub fn press_pointer(id: Int, point: Point) { @steering.press_pointer(id, point) }
+pub fn press_pointer(id: Int, point: Point) {
+  @steering.press_pointer(id, point)
+  reply(:point_at(point))
+}
 
 pub fn move_pointer(id: Int, point: Point) { @steering.move_pointer(id, point) }
 

@@ -42,6 +42,7 @@ fn tones_for(cue: Cue) -> List<Tone> {
     :woke(tent) => twang() + grumble(tent)
     :bumped(_) => [Tone { from: 95.0, to: 70.0, length: 0.22, volume: 0.25 }]
     :home => lullaby()
+    :question => [Tone { wave: :sine, from: 392.0, to: 523.3, length: 0.3, volume: 0.08 }]
     :sunrise => birdsong()
   }
 }

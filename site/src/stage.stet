@@ -8,6 +8,7 @@ import ./rules/game { Game }
 import ./rules/geometry { Point }
 import ./rules/layout { field_height, field_width }
 import ./rules/pitching { pitch }
+import ./rules/quiz { question_count }
 import ./session
 import ./tonight
 
@@ -113,6 +114,10 @@ fn caption(current: Game?) -> Text {
     :dark => "The battery’s dead. Walk home."
     :bedtime if game.walk.is_home() => "Your own zipper, at last. Good night."
     :bedtime => "The grass isn’t so bad. Good night."
+    :recalling => {
+      asked = game.quiz.confirmed.size
+      "Question {asked + 1} of {question_count}: {["north-east", "due east", "south-east"][asked]}."
+    }
     :morning if session.shows_route => "This way takes {game.campsite.solution.high_steps.size.with_noun("high step", "high steps")}, and wakes nobody."
     :morning => "Good morning. Here’s what really happened."
   }

@@ -1,7 +1,7 @@
 import test_tabs { BrowserTab, css, wait }
 import ./helpers {
   blunder_home, canvas, color_at, is_black, monday, open_at, open_in_the_dark, scale_of,
-  wait_for_the_dark, walk,
+  sleep_until_morning, wait_for_the_dark, walk,
 }
 
 with test_tabs
@@ -170,8 +170,8 @@ test "the morning's map marks each thing where it happened" {
 }
 
 fn sleep_here(tab: BrowserTab) {
-  tab.click("Give up and sleep on the grass")
-  wait(4s)
+  sleep_until_morning(tab)
+  wait(3s)
 }
 
 test "a trip is on the map even if the camper lay down right after it" {

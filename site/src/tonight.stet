@@ -1,8 +1,9 @@
 // The night that's being played. Only this file can change it, so whatever a handler does, it does
-// by these four functions. Keep the file this small, and have any new function claim `is_kept`.
+// by these five functions. Keep the file this small, and have any new function claim `is_kept`.
 import ./rules/game { Cue, Game }
 import ./rules/links { Pitch }
 import ./rules/pitching { pitch }
+import ./rules/quiz { Reply }
 import ./rules/steering { Steering }
 import ./rules/sweep { Milliseconds }
 
@@ -54,4 +55,13 @@ pub fn give_up() {
   claim is_kept(old @game, @game)
 
   if edit @game is some(playing) { playing.give_up() }
+}
+
+pub fn reply(given: Reply) -> List<Cue> {
+  claim is_kept(old @game, @game)
+  claim if old @game is some(earlier) {
+    @game is some(later) and identical(later.walk, earlier.walk)
+  }
+
+  if edit @game is some(playing) { playing.reply(given) } else { [] }
 }

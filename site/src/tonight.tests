@@ -1,5 +1,7 @@
 import test_tabs { BrowserTab, css, wait }
-import ./helpers { canvas, colors_at, monday, open_at, wait_for_the_dark, walk }
+import ./helpers {
+  canvas, colors_at, monday, open_at, sleep_until_morning, wait_for_the_dark, walk,
+}
 
 with test_tabs
 
@@ -38,8 +40,7 @@ test "nothing that's done to the page during a night changes its field, or forge
   meddle(tab)
   expect tab.texts(css(".awake")) == ["Tomasz ×2"]
   expect tab.texts(css("#high-steps-left")) == ["2 high steps left"]
-  tab.click("Give up and sleep on the grass")
-  wait(2s)
+  sleep_until_morning(tab)
   tab.click("Show a clean route")
   wait(200ms)
 

@@ -5,6 +5,7 @@ import ../rules/layout { Layout }
 import ./beam { darkness, draw_beam }
 import ./feet { Pose, draw_feet }
 import ./pen { Pen, cover }
+import ./question { draw_question }
 import ./scenery { Scenery }
 
 // A flashlight that plays to and fro over a moonlit field, for the first screen.
@@ -39,7 +40,19 @@ pub fn draw_night(pen: Pen, edit scenery: Scenery, game: Game) {
       and pose.strides == game.walk.strides
   }
 
-  claim draw_feet called
+  // A question takes the place of the feet, which would show where bed is.
+  claim if game.phase == :recalling {
+    draw_question called and draw_feet never called
+  } else {
+    draw_feet called
+  }
+
+  claim before draw_question(_, line, mark) {
+    game.phase == :recalling
+      and black_out returned _
+      and line == game.quiz.line()
+      and identical(mark, game.quiz.mark)
+  }
 
   if game.phase is :sweeping | :flickering {
     scenery.draw(pen, game.walk.layout, :torch)
@@ -49,6 +62,7 @@ pub fn draw_night(pen: Pen, edit scenery: Scenery, game: Game) {
     black_out(pen)
   }
 
+  if game.phase == :recalling { return draw_question(pen, game.quiz.line(), game.quiz.mark) }
   draw_feet(pen, pose_of(game))
   if game.phase == :bedtime {
     cover(pen, darkness(min(2.0 * F64(game.time_in_phase) / F64(bedtime), 1.0)))

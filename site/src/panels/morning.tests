@@ -1,6 +1,7 @@
 import test_tabs { BrowserTab, becomes_true, css, wait }
 import ../helpers {
-  blunder_home, color_at, monday, open_at, open_in_the_dark, wait_for_the_dark, walk,
+  blunder_home, color_at, monday, open_at, open_in_the_dark, skip_the_questions,
+  sleep_until_morning, wait_for_the_dark, walk,
 }
 import ../rules/geometry { Point }
 import ../rules/pitching { pitch }
@@ -37,8 +38,8 @@ test "a camper who gives up gets a report too, and can see the route that they m
     walk(tab, key, 1)
   }
 
-  tab.click("Give up and sleep on the grass")
-  wait(3s)
+  sleep_until_morning(tab)
+  wait(2s)
   expect tab.texts(css("h2")) == ["You slept on the grass"] and stars_shown(tab) == "0 of 3 stars"
   expect tab.texts(css("#story")) == ["You walked 6.6 m and woke Tomasz 3 times and Wanjiru."]
   expect tab.texts(css(".tally li"))
@@ -73,7 +74,7 @@ test "the keys can follow the verified route on the hardest night, and a late Sp
     wait(600ms)
   }
 
-  wait(2s)
+  skip_the_questions(tab)
   tab.press("space")
   expect tab.texts(css("h2")) == ["Like a ghost"] and stars_shown(tab) == "3 of 3 stars"
   expect tab.texts(css(".tally li:is(.trip, .cleared, .needless)"))
@@ -86,8 +87,7 @@ test "each morning begins with the player's own walk, and not the route" {
   for _ in 0..2 {
     tab.press("f")
     wait_for_the_dark(tab)
-    tab.click("Give up and sleep on the grass")
-    wait(2s)
+    sleep_until_morning(tab)
     expect not tab.is_checked("Show a clean route")
     tab.click("Show a clean route")
     expect tab.is_checked("Show a clean route")

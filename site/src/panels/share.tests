@@ -1,5 +1,5 @@
 import test_tabs { BrowserTab, css, wait }
-import ../helpers { is_over_the_field, monday, open_at, wait_for_the_dark }
+import ../helpers { is_over_the_field, monday, open_at, sleep_until_morning, wait_for_the_dark }
 
 with test_tabs
 
@@ -10,8 +10,7 @@ fn sleep_out(tab: BrowserTab) -> (List<Text>, Text) {
   tab.click("Switch on the flashlight")
   wait_for_the_dark(tab)
   campers = tab.texts(css(".sleepers li"))
-  tab.click("Give up and sleep on the grass")
-  wait(2s)
+  sleep_until_morning(tab)
   tab.click("Dare a friend")
   wait(100ms)
   link = tab.copied() else panic("nothing was copied")

@@ -1,5 +1,5 @@
 import test_tabs { BrowserTab, becomes_true, css, wait }
-import ../helpers { open_in_the_dark, walk }
+import ../helpers { open_in_the_dark, skip_the_questions, walk }
 
 with test_tabs
 
@@ -22,7 +22,7 @@ test "each trip is heard, opens a face's eyes and is in the morning's story, eve
   tab.key_down("right")
   expect becomes_true(10s, () => tab.texts(css(".speech")) == ["Biscuit: Woof! Woof woof!"])
   expect faces(tab) == ["Awake", "Awake", "Awake"]
-  wait(3s)
+  skip_the_questions(tab)
   expect tab.texts(css("#story")) == ["You walked 12.3 m and woke Biscuit the dog, Olaf and Marge."]
   expect tab.texts(css(".tally .trip")) == ["3 trips"]
 }

@@ -1,5 +1,8 @@
 import test_tabs { BrowserTab, css, wait }
-import ../helpers { monday, open_at, open_in_the_dark, wait_for_the_dark, walk }
+import ../helpers {
+  monday, open_at, open_in_the_dark, skip_the_questions, sleep_until_morning, wait_for_the_dark,
+  walk,
+}
 
 with test_tabs
 
@@ -11,7 +14,7 @@ test "getting home earns stars that outlast a reload, and moves on to the next n
   walk(tab, "right", 16)
   tab.press("space")
   tab.key_down("right")
-  wait(9s)
+  skip_the_questions(tab)
   expect forecast(tab) == ["Tuesday: 4 tents, 5 s of light", "3 of 21 stars"]
   expect tab.attribute(css("[aria-label=Monday] .stars"), "aria-label") == "3 of 3 stars"
 
@@ -45,8 +48,7 @@ test "giving up loses no stars, and offers the same night again" {
   expect forecast(tab) == ["Sunday: 10 tents, 4.5 s of light", "3 of 21 stars"]
   tab.click("Switch on the flashlight")
   wait_for_the_dark(tab)
-  tab.click("Give up and sleep on the grass")
-  wait(2s)
+  sleep_until_morning(tab)
   expect forecast(tab) == ["Sunday: 10 tents, 4.5 s of light", "3 of 21 stars"]
   expect tab.texts(css("#habit")) == ["Your last 3 guesses ran 40 cm too soon."]
 }
@@ -61,7 +63,6 @@ test "a logbook that can't be read counts as an empty one" {
 test "a night that ends on the grass isn't moved on from" {
   set_time_limit(120s)
   tab = open_in_the_dark(monday)
-  tab.click("Give up and sleep on the grass")
-  wait(2s)
+  sleep_until_morning(tab)
   expect forecast(tab) == ["Monday: 3 tents, 7 s of light", "0 of 21 stars"]
 }

@@ -2,6 +2,7 @@
 import ./campsite { Campsite }
 import ./layout { Obstacle }
 import ./nights { Night }
+import ./quiz { Quiz, Reply }
 import ./steering { Steering }
 import ./sweep { Milliseconds, Sweep, quarter_turn }
 import ./walk { Pace, Walk, owner_of }
@@ -11,7 +12,7 @@ pub const flicker_time = 700
 pub const bedtime = 1400
 
 // A night goes through these in order.
-pub type Phase = fumbling | sweeping | flickering | dark | bedtime | morning
+pub type Phase = fumbling | sweeping | flickering | dark | bedtime | recalling | morning
 
 // What the camper is in the middle of. They can't take another stride until it's over.
 pub table Motion | time: Int {
@@ -33,12 +34,14 @@ pub type Cue =
   | woke(tent: Int)
   | bumped(Obstacle)
   | home
+  | question
   | sunrise
 
 pub type Game {
   pub readonly night: Night,
   pub readonly campsite: Campsite,
   pub readonly walk: Walk,
+  pub readonly quiz: Quiz,
   pub readonly sweep: Sweep = Sweep(),
   pub readonly phase: Phase = :fumbling,
   pub readonly time_in_phase: Int = 0,
@@ -54,6 +57,10 @@ pub type Game {
   claim if @phase is :fumbling | :sweeping | :flickering {
     @walk.strides.is_empty() and @walk.high_steps.is_empty()
   }
+  // The lines begin where the camper did, and the sun comes up just when the questions are over.
+  claim @quiz.start == @walk.layout.start
+  claim @quiz.is_over() == (@phase == :morning)
+  claim if @phase is not :recalling | :morning { @quiz.mark is none and @quiz.confirmed.is_empty() }
   // The sweep starts from due north, moves only while it's on show, and never jumps.
   claim if @phase == :fumbling { @sweep.aim == -quarter_turn }
   claim every method { @sweep == old @sweep or @phase == :sweeping }
@@ -66,6 +73,7 @@ pub spec fn Game.carries_on(self, earlier: Game) -> Bool {
   @night == earlier.night
     and identical(@campsite, earlier.campsite)
     and @walk.carries_on(earlier.walk)
+    and @quiz.carries_on(earlier.quiz)
     and Int(@phase) >= Int(earlier.phase)
     and ((earlier.phase == :dark and not earlier.walk.is_home()) or identical(@walk, earlier.walk))
 }
@@ -106,7 +114,7 @@ pub fn Game.new(night: Night, take campsite: Campsite) -> Game {
   claim result.night == night and identical(result.campsite, campsite)
   claim result.phase == :fumbling
 
-  Game { night, walk: campsite.begin_walk(), campsite }
+  Game { night, walk: campsite.begin_walk(), quiz: Quiz(campsite.solution.layout.start), campsite }
 }
 
 // Plays one frame.
@@ -136,6 +144,9 @@ pub fn Game.advance(edit self, elapsed: Milliseconds, edit steering: Steering) -
   claim @is_announced_by(result, old self)
   claim result.has(:sunrise) == (@phase == :morning and old @phase != :morning)
 
+  // The questions have no time limit, and nothing that steers the camper can answer one.
+  claim identical(@quiz, old @quiz)
+
   @time_in_phase += elapsed
   @time_in_motion += elapsed
   if @phase == :dark { return @feel_the_way(edit steering) }
@@ -149,13 +160,14 @@ pub fn Game.advance(edit self, elapsed: Milliseconds, edit steering: Steering) -
   []
 }
 
-// The phase that's due to begin, if there is one. The dark lasts for as long as the player takes.
+// The phase that's due to begin, if there is one. The dark and the questions last for as long as
+// the player takes.
 fn Game.next_phase(self) -> (Phase, Cue)? {
   match @phase {
     :fumbling if @time_in_phase >= fumbling_time => (:sweeping, :light_on)
     :sweeping if @sweep.is_over() => (:flickering, :light_dying)
     :flickering if @time_in_phase >= flicker_time => (:dark, :light_out)
-    :bedtime if @time_in_phase >= bedtime => (:morning, :sunrise)
+    :bedtime if @time_in_phase >= bedtime => (:recalling, :question)
     else => none
   }
 }
@@ -180,6 +192,26 @@ pub fn Game.give_up(edit self) {
   claim if old @phase == :dark { @phase == :bedtime } else { identical(self, old self) }
 
   if @phase == :dark { @enter(:bedtime) }
+}
+
+pub fn Game.reply(edit self, reply: Reply) -> List<Cue> {
+  // Answering or skipping never changes the walk, from which its trips and stars are read.
+  claim identical(@walk, old @walk)
+  claim if old @phase != :recalling { identical(self, old self) }
+  claim if old @phase == :recalling and reply == :skip { @phase == :morning }
+  claim result.has(:sunrise) == (@phase == :morning and old @phase != :morning)
+  claim @is_announced_by(result, old self)
+
+  if @phase != :recalling { return [] }
+  answered = @quiz.confirmed.size
+  @quiz.reply(reply)
+  if @quiz.is_over() {
+    @phase = :morning
+    @time_in_phase = 0
+    return [:sunrise]
+  }
+
+  if @quiz.confirmed.size > answered { [:question] } else { [] }
 }
 
 fn Game.enter(edit self, phase: Phase) {

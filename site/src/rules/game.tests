@@ -27,11 +27,11 @@ test "keys do nothing until the light has gone out" {
   expect game.phase == :dark and game.walk.strides.is_empty()
 }
 
-test "a blundering walk wakes somebody at each rope, and ends in the morning" {
+test "a blundering walk wakes somebody at each rope, and ends in a question" {
   var game = game_in_the_dark(), steering = Steering()
   steering.press_key("ArrowRight")
   cues = play(edit game, edit steering, 20_000)
-  expect cues.filter(cue => cue != :footfall) == [:woke(1), :woke(2), :home, :sunrise]
+  expect cues.filter(cue => cue != :footfall) == [:woke(1), :woke(2), :home, :question]
   expect game.walk.strides.size == 36
 }
 
@@ -53,12 +53,28 @@ test "the camper walks at the same speed on any screen" {
   expect game.walk.strides.size == 17
 }
 
-test "giving up brings the morning, and the camper stays where they lay down" {
+test "giving up brings the questions, and the camper stays where they lay down" {
   var game = game_in_the_dark(), steering = Steering()
   game.give_up()
   steering.press_key("ArrowRight")
-  expect play(edit game, edit steering, 2000) == [:sunrise]
+  expect play(edit game, edit steering, 2000) == [:question]
   expect game.walk.strides.is_empty() and not game.step_high()
+}
+
+test "the questions wait for as long as it takes, and the third answer brings the sun" {
+  var game = game_in_the_dark(), steering = Steering()
+  expect game.reply(:skip) == []
+  game.give_up()
+  expect game.reply(:move_out) == []
+  expect play(edit game, edit steering, 600_000) == [:question]
+  for cue in [Cue.question, Cue.question, Cue.sunrise] {
+    expect game.reply(:confirm) == []
+    expect game.reply(:move_out) == []
+    expect game.reply(:confirm) == [cue]
+  }
+
+  expect game.reply(:skip) == []
+  expect game.phase == :morning and game.quiz.confirmed.size == 3
 }
 
 test "two keys that are pressed a moment apart make one diagonal stride" {
@@ -167,5 +183,5 @@ test "on any campsite and any screen, the keys can follow the verified route to 
 
   _ = play(edit game, edit steering, 2000)
   expect game.walk.strides == solution.strides and game.walk.trips == []
-  expect game.phase == :morning and game.walk.is_home()
+  expect game.phase == :recalling and game.walk.is_home()
 }

@@ -45,6 +45,8 @@ pub fn Segment.at(self, share: F64) -> Point {
   @from.plus(Point.nearest(F64(run.x) * share, F64(run.y) * share))
 }
 
+pub fn Segment.at_distance(self, distance: F64) -> Point { @at(distance / @length()) }
+
 // This is positive on one side of the segment's line, negative on the other, and zero on the line.
 pub fn Segment.side_of(self, point: Point) -> Int {
   (@to.x - @from.x) * (point.y - @from.y) - (@to.y - @from.y) * (point.x - @from.x)

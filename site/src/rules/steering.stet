@@ -1,6 +1,7 @@
 // Turns keys and a pointer into the next stride.
 import ./compass { Direction }
 import ./geometry { Point }
+import ./quiz { Reply }
 import ./walk { Pace, stride_length }
 
 // These are physical keys, so the letters keep their shape on any keyboard.
@@ -10,6 +11,15 @@ table direction_of(key: Str) -> Direction? {
   "ArrowLeft" or "KeyA"  => :west
   "ArrowRight" or "KeyD" => :east
   else                   => none
+}
+
+// What a key does to a question's mark.
+pub fn nudge_of(key: Str) -> Reply? {
+  match try direction_of(key) {
+    :east => :move_out
+    :west => :move_back
+    else => none
+  }
 }
 
 // The camper stops this close to the pointer, and so doesn't pace back and forth over it.

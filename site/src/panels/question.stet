@@ -1,0 +1,32 @@
+// The panel during the questions. It's given the quiz, which knows nothing of the field.
+import widgets/shortcuts { KeyCaps }
+import ../rules/quiz { Quiz }
+import ../session
+
+pub view QuestionPanel(quiz: Quiz) {
+  <section class="panel question">
+    <h2 tabindex="-1" autofocus>"Where's the first rope or tent on this line?"</h2>
+    <div class="replies">
+      // A disabled button that has the focus can swallow the arrow keys, so this only says that it
+      // is.
+      <button
+        class="primary big"
+        aria-label="That's where"
+        aria-disabled={quiz.mark is none}
+        on.click={session.reply(:confirm)}
+      >
+        "That's where" <KeyCaps keys="enter"/>
+      </button>
+      <button class="ghost big" aria-label="Skip to morning" on.click={session.reply(:skip)}>
+        "Skip to morning" <KeyCaps keys="escape"/>
+      </button>
+    </div>
+    <p id="mark" role="status">
+      if quiz.mark is some(mark) {
+        "Your mark is {mark.to_fixed(0)} cm out."
+      } else {
+        "Press on the field, or use Left and Right."
+      }
+    </p>
+  </section>
+}
