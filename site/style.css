@@ -134,6 +134,12 @@ canvas, .step-high { touch-action: none; user-select: none; -webkit-user-select:
   .stage { position: relative; top: 0; justify-self: center; width: min(100%, (100dvh - 16rem) * 1.25); }
   .caption { margin-top: 0.4rem; font-size: 0.95rem; }
   .step-high { min-height: 5.5rem; }
+
+  /* A question's buttons share a row, to leave room under them for the hint or a notice. */
+  .question h2 { font-size: 1rem; }
+  .replies { grid-template-columns: 1fr 1fr; }
+  .replies .big { min-height: 2.75rem; padding-inline: 0.25rem; font-size: 1rem; }
+  .replies kbd { display: none; }
 }
 
 @media (hover: none) {

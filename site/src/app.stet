@@ -38,13 +38,14 @@ claim never uses draw_ropes except [Scenery.draw, daylight.draw_morning]
 
 // Between walks, the arrow keys and Space are left to scroll the page and press its buttons.
 live is_night = tonight.phase is some(phase) and phase != :morning
+live is_asking = tonight.phase == some(:recalling)
 
 type Command = step_high | confirm | skip | start | toggle_sound
 
 const sound_command = shortcuts.Command { id: Command.toggle_sound, label: "Sound", keys: "m" }
 
 // The arrow keys work while Shift is down, so Space and Enter have to work then too.
-live commands: List<shortcuts.Command<Command>> = if tonight.phase == some(:recalling) {
+live commands: List<shortcuts.Command<Command>> = if @is_asking {
   [
     shortcuts.Command { id: Command.confirm, label: "That's where", keys: "enter" },
     shortcuts.Command { id: Command.confirm, label: "That's where", keys: "shift+enter" },
@@ -74,7 +75,10 @@ fn hear_key(event: KeyEvent) {
     session.let_go()
   } else if @is_night and steers(event.code) and not event.ctrl and not event.alt {
     event.prevent_default()
-    session.press_key(event.code)
+    session.press_key(event.code, event.repeat)
+  } else if @is_asking and (event.code == "Space" or event.key == "Enter") {
+    // These would press whichever button has the focus.
+    event.prevent_default()
   }
 }
 

@@ -67,6 +67,11 @@ pub fn walk(tab: BrowserTab, key: Str, strides: Int) {
 // How many of the screen's pixels there are to a centimeter of the field.
 pub fn scale_of(tab: BrowserTab) -> F64 { tab.bounding_box(css(canvas)).width / F64(field_width) }
 
+pub fn point_at(tab: BrowserTab, x: Int, y: Int) {
+  scale = scale_of(tab)
+  tab.point_at(css(canvas), F64(x) * scale, F64(y) * scale)
+}
+
 pub fn color_at(tab: BrowserTab, point: Point) -> TestColor { colors_at(tab, [point])[0] }
 
 pub fn colors_at(tab: BrowserTab, points: [Point]) -> List<TestColor> {

@@ -79,12 +79,19 @@ fn react_to(cues: [Cue]) {
 
   // This is the stride that reached bed. A walk that's given up has no stars to save.
   if playing.phase == :dark and playing.walk.is_home() { save_stars(playing.night, playing.walk) }
+  if cues.has(:question) { begin_a_question() }
   if cues.has(:sunrise) { greet_the_morning(playing.night, playing.walk) }
 }
 
 fn save_stars(night: Night, walk: Walk) {
   stars = stars_for(walk, review(walk))
   @logbook.change(it => it.record_stars(night, stars))
+}
+
+// Only a fresh press can make a mark. The page may have been scrolled down to reach Give up.
+fn begin_a_question() {
+  let_go()
+  Window.scroll("html", 0, 0)
 }
 
 fn greet_the_morning(night: Night, walk: Walk) {
@@ -104,7 +111,9 @@ action show_remarks(heard: List<Remark>) {
 
 pub fn show_route(is_shown: Bool) { @shows_route = is_shown }
 
-pub fn press_key(key: Str) {
+pub fn press_key(key: Str, is_repeat: Bool) {
+  // A key that was down before this question came up goes on repeating.
+  if is_repeat and tonight.phase == some(:recalling) and not @steering.holds_key(key) { return }
   @steering.press_key(key)
   if nudge_of(key) is some(nudge) { reply(nudge) }
 }
@@ -116,7 +125,10 @@ pub fn press_pointer(id: Int, point: Point) {
   reply(:point_at(point))
 }
 
-pub fn move_pointer(id: Int, point: Point) { @steering.move_pointer(id, point) }
+pub fn move_pointer(id: Int, point: Point) {
+  @steering.move_pointer(id, point)
+  if @steering.follows_pointer(id) { reply(:point_at(point)) }
+}
 
 pub fn release_pointer(id: Int) { @steering.release_pointer(id) }
 

@@ -17,7 +17,13 @@ pub view QuestionPanel(quiz: Quiz) {
       >
         "That's where" <KeyCaps keys="enter"/>
       </button>
-      <button class="ghost big" aria-label="Skip to morning" on.click={session.reply(:skip)}>
+      // Someone who tabs to this button means Enter to press it, and not to confirm their mark.
+      <button
+        class="ghost big"
+        aria-label="Skip to morning"
+        on.keydown.enter={if not event.repeat { event.stop_propagation() }}
+        on.click={session.reply(:skip)}
+      >
         "Skip to morning" <KeyCaps keys="escape"/>
       </button>
     </div>

@@ -1,7 +1,7 @@
-import test_tabs { BrowserTab, css, wait }
+import test_tabs { BrowserTab, css, role, wait }
 import ../helpers {
-  answer, colors_at, is_black, mark, monday, open_at_the_questions, open_in_the_dark, saturday,
-  wait_for_the_questions, walk,
+  answer, canvas, colors_at, give_up, is_black, mark, monday, open_at_the_questions,
+  open_in_the_dark, point_at, saturday, scale_of, wait_for_the_questions, walk,
 }
 import ../rules/geometry { Point, Segment }
 import ../rules/pitching { pitch }
@@ -88,4 +88,142 @@ test "the page says the same during the questions, whatever the field" {
   })
 
   expect screens[0] == screens[1]
+}
+
+test "pressing or dragging puts the mark at the line's nearest point, and hovering doesn't" {
+  set_time_limit(120s)
+  tab = open_at_the_questions(saturday)
+  answer(tab, [400])
+  point_at(tab, 500, 300)
+  tab.right_click(css(canvas))
+  expect shown(tab) == [second, no_mark]
+  point_at(tab, 500, 300)
+  tab.pointer_down()
+  expect shown(tab) == [second, "Your mark is 380 cm out."]
+  for (x, distance) in [(1590, 1430), (20, 0), (1700, 1430), (843, 723)] {
+    point_at(tab, x, 1000)
+    expect shown(tab) == [second, "Your mark is {distance} cm out."]
+  }
+
+  tab.pointer_up()
+  point_at(tab, 500, 300)
+  tab.press("left")
+  expect shown(tab) == [second, "Your mark is 713 cm out."]
+}
+
+test "a key that's held from the walk makes no mark, and the stars don't wait for an answer" {
+  set_time_limit(120s)
+  tab = open_in_the_dark(monday)
+  walk(tab, "right", 16)
+  tab.press("space")
+  tab.key_down("right")
+  wait_for_the_questions(tab)
+  for _ in 0..10 {
+    tab.key_repeat("right")
+    wait(100ms)
+  }
+
+  tab.key_up("right")
+  for key in ["space", "f"] { tab.press(key) }
+  expect shown(tab) == [first, no_mark]
+  tab.reload()
+  expect tab.attribute(css("[aria-label=Monday] .stars"), "aria-label") == "3 of 3 stars"
+}
+
+test "an arrow key repeats while it's held, and Enter doesn't" {
+  set_time_limit(120s)
+  tab = open_at_the_questions(monday)
+  tab.key_down("enter")
+  tab.key_down("right")
+  for _ in 0..3 { tab.key_repeat("right") }
+  tab.key_repeat("enter")
+  tab.key_up("enter")
+  expect shown(tab) == [first, "Your mark is 430 cm out."]
+  tab.click("That's where")
+  tab.key_repeat("right")
+  expect shown(tab) == [second, no_mark]
+}
+
+test "a finger that's still down from the walk makes no mark, and a new one does" {
+  set_time_limit(120s)
+  tab = open_in_the_dark(monday)
+  scale = scale_of(tab)
+  tab.finger_down(css(canvas), 1410.0 * scale, 732.0 * scale)
+  wait(5s)
+  wait_for_the_questions(tab)
+  tab.finger_move(css(canvas), 900.0 * scale, 700.0 * scale)
+  expect shown(tab) == [first, no_mark]
+  tab.finger_down(css(canvas), 60.0 * scale, 732.0 * scale, finger: 2)
+  tab.finger_up(finger: 2)
+  tab.finger_move(css(canvas), 700.0 * scale, 700.0 * scale)
+  tab.finger_up()
+  expect shown(tab) == [first, "Your mark is 0 cm out."]
+}
+
+test "Space presses no button, and Enter confirms unless the focus is on Skip to morning" {
+  set_time_limit(120s)
+  tab = open_at_the_questions(monday)
+  for (button, next) in [("Turn the sound off", second), ("That's where", third)] {
+    mark(tab, 400)
+    before = shown(tab)
+    for target in ["Skip to morning", button] {
+      for key in ["space", "shift+space", "ctrl+space", "f"] { tab.press_in(target, key) }
+    }
+
+    expect shown(tab) == before
+    tab.press("enter")
+    expect shown(tab) == [next, no_mark] and tab.is_visible("Turn the sound off")
+  }
+
+  tab.press_in("Skip to morning", "enter")
+  expect tab.texts(css("h2")) == ["You slept on the grass"]
+}
+
+// The field, the question and both buttons are wholly on the screen, with no notice over them.
+fn is_all_in_view(tab: BrowserTab, width: Int, height: Int) -> Bool {
+  boxes = tab.bounding_boxes(css("#field, h2, .replies button"))
+  notices = if tab.is_visible(role(:alert)) { tab.bounding_boxes(role(:alert)) } else { [] }
+  boxes.size == 4
+    and boxes.all(box => box.x >= 0.0 and box.x + box.width <= F64(width))
+    and boxes.all(box => box.y >= 0.0 and box.y + box.height <= F64(height))
+    and not boxes.any(box => notices.any(notice => notice.overlaps(box)))
+    and not tab.overflows_horizontally(css("html, .replies button"))
+}
+
+test "the field and both buttons are on any screen from 320 by 480, either way up" {
+  set_time_limit(120s)
+  tab = open_at_the_questions(monday)
+  var cut_off = List<(Int, Int)>()
+  for width in [320, 375, 480, 568, 640, 667, 768, 844, 1920] {
+    for height in [300, 360, 480, 553, 640, 1080] {
+      if width < 480 and height < 480 { continue }
+      tab.resize(width, height)
+      if not is_all_in_view(tab, width, height) { cut_off.push((width, height)) }
+    }
+  }
+
+  expect cut_off == []
+}
+
+test "they're on a short screen too after scrolling down to give up" {
+  set_time_limit(120s)
+  (width, height) = each((480, 300), (320, 480))
+  tab = open_in_the_dark(saturday)
+  tab.resize(width, height)
+  give_up(tab)
+  expect is_all_in_view(tab, width, height)
+}
+
+test "the notice that the stars couldn't be saved hides none of them" {
+  set_time_limit(120s)
+  tab = open_in_the_dark(monday)
+  tab.set_storage_full(true)
+  tab.key_down("right")
+  wait(5s)
+  wait_for_the_questions(tab)
+  expect tab.is_visible(role(:alert))
+  for (width, height) in [(1280, 800), (480, 300), (844, 300), (320, 480)] {
+    tab.resize(width, height)
+    expect is_all_in_view(tab, width, height)
+  }
 }

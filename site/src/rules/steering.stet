@@ -49,6 +49,10 @@ pub fn Steering.press_key(edit self, key: Str) {
 
 pub fn Steering.release_key(edit self, key: Str) { _ = @held_keys.swap_remove(key) }
 
+pub fn Steering.holds_key(self, key: Str) -> Bool { @held_keys.has(key) }
+
+pub fn Steering.follows_pointer(self, id: Int) -> Bool { @held_pointers.last()?.id == id }
+
 pub fn Steering.press_pointer(edit self, id: Int, point: Point) {
   @release_pointer(id)
   @held_pointers.push(Pointer { id, point })
