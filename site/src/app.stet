@@ -10,6 +10,7 @@ import ./panels/evening { Evening }
 import ./panels/morning { Morning }
 import ./panels/night { NightPanel }
 import ./panels/question { QuestionPanel }
+import ./rules/answers { measure }
 import ./rules/game { Game }
 import ./rules/steering { steers }
 import ./session
@@ -31,6 +32,14 @@ claim before Scenery.draw(_, _, layout, _) {
 
 claim before daylight.draw_morning(_, _, walk, _, _) {
   tonight.game is some(game) and game.phase == :morning and identical(walk, game.walk)
+}
+
+// Nothing is measured until the questions are over, and then it's the night's own marks and field.
+claim before measure(layout, marks) {
+  tonight.game is some(game)
+    and game.phase == :morning
+    and identical(layout, game.walk.layout)
+    and identical(marks, game.quiz.confirmed[..])
 }
 
 claim never uses draw_tent except [Scenery.draw]

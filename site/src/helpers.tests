@@ -64,6 +64,14 @@ pub fn walk(tab: BrowserTab, key: Str, strides: Int) {
   }
 }
 
+// This waits long enough for a stumble after each stride.
+pub fn stagger_east(tab: BrowserTab, strides: Int) {
+  for _ in 0..strides {
+    tab.press("right")
+    wait(1100ms)
+  }
+}
+
 // How many of the screen's pixels there are to a centimeter of the field.
 pub fn scale_of(tab: BrowserTab) -> F64 { tab.bounding_box(css(canvas)).width / F64(field_width) }
 

@@ -1,7 +1,8 @@
 // The page's state, apart from the game in tonight.stet, and everything that can change it.
 import router
 import storage
-import ./rules/game { Cue }
+import ./rules/answers { Answer, measure }
+import ./rules/game { Cue, Game }
 import ./rules/geometry { Point }
 import ./rules/links { Pitch }
 import ./rules/logbook { Logbook }
@@ -29,8 +30,9 @@ pub live dare = if @invitation?.night == some(@chosen_night) { @invitation } els
 // This is what the game was made from, for sharing.
 pub var latest_pitch: Pitch? = none
 
-// This is worked out once, at sunrise.
+// These are worked out once, at sunrise.
 pub var morning: Review? = none
+pub var answers: List<Answer> = []
 
 tested claim (@morning is not none) == (tonight.phase == some(:morning))
 
@@ -47,6 +49,7 @@ pub fn start() {
   @latest_pitch = chosen
   @invitation = none
   @morning = none
+  @answers = []
   @shows_route = false
   @remarks = []
   sound.wake_up()
@@ -80,7 +83,7 @@ fn react_to(cues: [Cue]) {
   // This is the stride that reached bed. A walk that's given up has no stars to save.
   if playing.phase == :dark and playing.walk.is_home() { save_stars(playing.night, playing.walk) }
   if cues.has(:question) { begin_a_question() }
-  if cues.has(:sunrise) { greet_the_morning(playing.night, playing.walk) }
+  if cues.has(:sunrise) { greet_the_morning(playing) }
 }
 
 fn save_stars(night: Night, walk: Walk) {
@@ -94,11 +97,12 @@ fn begin_a_question() {
   Window.scroll("html", 0, 0)
 }
 
-fn greet_the_morning(night: Night, walk: Walk) {
-  findings = review(walk)
-  @logbook.change(it => it.record_creeps(findings.creeps()))
-  @morning = findings
-  if walk.is_home() { @chosen_night = night.next() else night }
+fn greet_the_morning(game: Game) {
+  @morning = review(game.walk)
+  @answers = measure(game.walk.layout, game.quiz.confirmed)
+  errors = @answers.map(answer => answer.error())
+  @logbook.change(it => it.record_answers(errors))
+  if game.walk.is_home() { @chosen_night = game.night.next() else game.night }
 }
 
 action show_remarks(heard: List<Remark>) {

@@ -2,13 +2,13 @@
 import ../rules/game { Game }
 import ../rules/review { Review }
 import ../rules/verdict { drift_of, stars_for }
-import ../rules/wording { habit, headline, memory_headline, memory_story, story }
+import ../rules/wording { error_tag, habit, headline, memory_headline, memory_story, story }
 import ../session
 import ./share { ShareButton }
 import ./stars { StarRow }
 import ./week { Week }
 
-// The gauge runs this many centimeters each way.
+// The gauge runs this many centimeters each way, and a larger error's dot sits at its end.
 const gauge_reach = 200
 
 pub view Morning(game: Game, review: Review) {
@@ -34,7 +34,7 @@ pub view Morning(game: Game, review: Review) {
         {review.needless_count().with_noun("needless high step", "needless high steps")}
       </li>
     </ul>
-    <Memory creeps={review.creeps()}/>
+    <Memory errors={session.answers.map(answer => Int(answer.error()))}/>
     <div class="extras">
       <label>
         <input
@@ -51,22 +51,23 @@ pub view Morning(game: Game, review: Review) {
   </section>
 }
 
-view Memory(creeps: List<Int>) {
-  live drift = drift_of(creeps)
-
+view Memory(errors: List<Int>) {
   <div class="memory">
-    <h3>{memory_headline(@drift)}</h3>
-    <p>{memory_story(@drift)}</p>
-    if not creeps.is_empty() {
+    <h3>{memory_headline(drift_of(errors))}</h3>
+    <p>{memory_story(errors)}</p>
+    if not errors.is_empty() {
       <div class="gauge" aria-hidden="true">
-        for n, creep in creeps key n { <i style.left="{50 - creep * 50 / gauge_reach}%"></i> }
+        for n, error in errors key n {
+          <i style.left="{50 - error.clamp(-gauge_reach, gauge_reach) * 50 / gauge_reach}%"></i>
+        }
       </div>
       <div class="gauge-words" aria-hidden="true">
-        <span>"closer"</span><span>"the real rope"</span><span>"further"</span>
+        <span>"closer"</span><span>"the real spot"</span><span>"further"</span>
       </div>
+      <small id="errors">"Line by line: {errors.map(error_tag).join(", ")}."</small>
     }
-    if session.logbook.value.creeps.size > creeps.size
-        and habit(session.logbook.value.creeps.map(it => Int(it))) is some(words) {
+    if session.logbook.value.errors.size > errors.size
+        and habit(session.logbook.value.errors.map(it => Int(it))) is some(words) {
       <small id="habit">{words}</small>
     }
   </div>

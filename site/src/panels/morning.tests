@@ -1,7 +1,8 @@
 import test_tabs { BrowserTab, becomes_true, css, wait }
 import ../helpers {
-  blunder_home, color_at, monday, open_at, open_in_the_dark, skip_the_questions,
-  sleep_until_morning, wait_for_the_dark, walk,
+  answer, blunder_home, color_at, give_up, mark, monday, open_at, open_at_the_questions,
+  open_in_the_dark, point_at, saturday, skip_the_questions, sleep_until_morning, stagger_east,
+  wait_for_the_dark, walk,
 }
 import ../rules/geometry { Point }
 import ../rules/pitching { pitch }
@@ -16,17 +17,14 @@ test "the report adds up a blundering walk" {
   blunder_home(tab)
   expect tab.texts(css("h2")) == ["Home, but not quietly"] and stars_shown(tab) == "1 of 3 stars"
 
-  // That's 49 strides of 30 cm, and the average of 113 cm too soon and 28 cm too late.
+  // That's 49 strides of 30 cm.
   expect tab.texts(css("#story")) == ["You walked 14.7 m and woke Tomasz."]
   expect tab.texts(css(".tally li"))
     == ["1 trip", "1 near miss", "1 good high step", "1 needless high step"]
-  expect tab.texts(css(".memory h3")) == ["The ropes crept closer"]
-  expect tab.texts(css(".memory p")) == ["On average, you expected them 43 cm too soon."]
-  gauge = tab.bounding_box(css(".gauge"))
-  dots = tab.bounding_boxes(css(".gauge i"))
-    .map(dot => (dot.x + dot.width / 2.0 - gauge.x) / gauge.width)
-  expect dots.map(share => share.to_fixed(2)) == ["0.22", "0.57"]
-  expect tab.stored(:local, "logbook") == `{"best":{"monday":1},"creeps":[113,-28]}`
+
+  // High steps say nothing about memory.
+  expect tab.texts(css(".memory h3")) == ["Nothing to measure"] and tab.count(css(".gauge")) == 0
+  expect tab.stored(:local, "logbook") == `{"best":{"monday":1},"errors":[]}`
 }
 
 test "a camper who gives up gets a report too, and can see the route that they missed" {
@@ -44,7 +42,7 @@ test "a camper who gives up gets a report too, and can see the route that they m
   expect tab.texts(css("#story")) == ["You walked 6.6 m and woke Tomasz 3 times and Wanjiru."]
   expect tab.texts(css(".tally li"))
     == ["4 trips", "0 near misses", "0 good high steps", "0 needless high steps"]
-  expect tab.texts(css(".memory h3")) == ["No ropes to measure"]
+  expect tab.texts(css(".memory h3")) == ["Nothing to measure"]
 
   on_route = pitch(:monday, 3).solution.strides[30].path.to
   expect color_at(tab, on_route).b < 150
@@ -92,4 +90,107 @@ test "each morning begins with the player's own walk, and not the route" {
     tab.click("Show a clean route")
     expect tab.is_checked("Show a clean route")
   }
+}
+
+fn memory(tab: BrowserTab) -> List<Text> { tab.texts(css(".memory :is(h3, p, #errors)")) }
+
+// How far along the gauge each dot is.
+fn dots(tab: BrowserTab) -> List<Text> {
+  gauge = tab.bounding_box(css(".gauge"))
+  tab.bounding_boxes(css(".gauge i"))
+    .map(dot => ((dot.x + dot.width / 2.0 - gauge.x) / gauge.width).to_fixed(2))
+}
+
+test "marks that all fall short mean that things crept closer" {
+  set_time_limit(120s)
+  tab = open_at_the_questions(saturday)
+  answer(tab, [260, 330, 100])
+  expect memory(tab) == [
+    "Things crept closer",
+    "That’s a lean of 68 cm closer, with a miss of 68 cm.",
+    "Line by line: 82 cm closer, 80 cm closer, 43 cm closer.",
+  ]
+  expect dots(tab) == ["0.30", "0.30", "0.40"] and stars_shown(tab) == "0 of 3 stars"
+}
+
+test "good marks mean that things stayed put, wherever the camper walked" {
+  set_time_limit(120s)
+  tab = open_in_the_dark(saturday)
+  stagger_east(tab, each(0, 30))
+  give_up(tab)
+  answer(tab, [340, 410, 140])
+  expect memory(tab) == [
+    "Things stayed put",
+    "That’s a lean of 2 cm closer, with a miss of 2 cm.",
+    "Line by line: spot on, spot on, spot on.",
+  ]
+}
+
+test "errors that cancel mean that things wandered, and a mark that's skipped doesn't count" {
+  set_time_limit(120s)
+  tab = open_at_the_questions(saturday)
+  tab.press("enter")
+  answer(tab, [240, 510])
+  mark(tab, 400)
+  expect tab.stored(:local, "logbook") is none
+  tab.press("escape")
+  expect memory(tab) == [
+    "Things wandered both ways",
+    "That’s a lean of 1 cm closer, with a miss of 101 cm.",
+    "Line by line: 102 cm closer, 100 cm further.",
+  ]
+}
+
+test "an error of over 10 m stays on the gauge, and is kept in full" {
+  set_time_limit(120s)
+  tab = open_at_the_questions(saturday)
+  answer(tab, [340])
+  point_at(tab, 1590, 300)
+  tab.pointer_down()
+  tab.pointer_up()
+  tab.click("That's where")
+  answer(tab, [140])
+  expect memory(tab) == [
+    "Things slipped away",
+    "That’s a lean of 338 cm further, with a miss of 342 cm.",
+    "Line by line: spot on, 1020 cm further, spot on.",
+  ]
+  expect dots(tab) == ["0.50", "1.00", "0.50"]
+  tab.reload()
+  tab.press("f")
+  wait_for_the_dark(tab)
+  sleep_until_morning(tab)
+  expect tab.stored(:local, "logbook") == `{"best":{},"errors":[2,-1020,3]}`
+  expect tab.texts(css("#habit"))
+    == ["Your last 3 answers lean 338 cm further, with a miss of 342 cm."]
+}
+
+test "an old logbook keeps its stars, and the habit begins afresh with the answers" {
+  set_time_limit(120s)
+  tab = open_at("/")
+  tab.store(:local, "logbook", `{"best":{"monday":3},"creeps":[90,90,90]}`)
+  tab.store(:local, "muted", "true")
+  var habits = List<List<Text>>()
+  for marks in [[260, 330, 100], [340, 410, 140]] {
+    tab.visit(saturday)
+    tab.press("f")
+    wait_for_the_dark(tab)
+    give_up(tab)
+    answer(tab, marks)
+    expect tab.attribute(css("[aria-label=Monday] .stars"), "aria-label") == "3 of 3 stars"
+    expect tab.is_visible("Turn the sound on")
+    habits.push(tab.texts(css("#habit")))
+  }
+
+  expect habits[0] == []
+  expect habits[1] == ["Your last 6 answers lean 35 cm closer, with a miss of 35 cm."]
+}
+
+test "two tabs that are asked at the same time both keep their answers" {
+  set_time_limit(120s)
+  (one, other) = (open_at_the_questions(saturday), open_at_the_questions(saturday))
+  answer(one, [260, 330])
+  answer(other, [340, 410, 140])
+  answer(one, [100])
+  expect other.stored(:local, "logbook") == `{"best":{},"errors":[2,0,3,82,80,43]}`
 }

@@ -43,14 +43,15 @@ test "stars are saved by the stride that reaches bed, before there's time to say
 test "giving up loses no stars, and offers the same night again" {
   set_time_limit(120s)
   tab = open_at("/")
-  tab.store(:local, "logbook", `{"best": {"monday": 2, "sunday": 1}, "creeps": [60, 10, 50]}`)
+  tab.store(:local, "logbook", `{"best": {"monday": 2, "sunday": 1}, "errors": [60, 10, 50]}`)
   tab.click("Sunday")
   expect forecast(tab) == ["Sunday: 10 tents, 4.5 s of light", "3 of 21 stars"]
   tab.click("Switch on the flashlight")
   wait_for_the_dark(tab)
   sleep_until_morning(tab)
   expect forecast(tab) == ["Sunday: 10 tents, 4.5 s of light", "3 of 21 stars"]
-  expect tab.texts(css("#habit")) == ["Your last 3 guesses ran 40 cm too soon."]
+  expect tab.texts(css("#habit"))
+    == ["Your last 3 answers lean 40 cm closer, with a miss of 40 cm."]
 }
 
 test "a logbook that can't be read counts as an empty one" {

@@ -1,17 +1,16 @@
 // What's remembered from one visit to the next.
 import json { Json }
+import ./answers { Error }
 import ./nights { Night }
 import ./verdict { Stars }
 
-const creeps_kept = 50
+const answers_kept = 50
 
-// Creeps are in centimeters, and none is as much as ten meters.
-pub type Creep = Int where -1000 <= it <= 1000
+// `best` goes by a night's name, and `errors` has the latest answer's last.
+pub data Logbook { best: Map<Text, Stars> = Map(), errors: List<Error> = [] }
 
-// `best` goes by a night's name, and `creeps` has the latest last.
-pub data Logbook { best: Map<Text, Stars> = Map(), creeps: List<Creep> = [] }
-
-pub Logbook is Json
+// "creeps" held guesses that were read from high steps, which don't count as answers.
+pub Logbook is Json { removed = ["creeps"] }
 
 pub fn Logbook.stars_on(self, night: Night) -> Stars { @best.get(night.name) else 0 }
 
@@ -31,21 +30,23 @@ pub fn Logbook.record_stars(edit self, night: Night, stars: Stars) {
   @best[night.name] = max(@stars_on(night), stars)
 }
 
-pub fn Logbook.record_creeps(edit self, creeps: [Int]) {
+pub fn Logbook.record_answers(edit self, errors: [Error]) {
   claim identical(@best, old @best)
+  claim @errors.size == min(old @errors.size + errors.size, 50)
+  claim (old @errors + errors).ends_with(@errors)
 
-  for creep in creeps { @creeps.push(creep) }
-  @creeps.remove_range(0, max(@creeps.size - creeps_kept, 0))
+  @errors.extend(errors)
+  @errors.remove_range(0, max(@errors.size - answers_kept, 0))
 }
 
-test "the logbook keeps each night's best, and the latest creeps" {
+test "the logbook keeps each night's best, and the latest answers" {
   var logbook = Logbook {}
   logbook.record_stars(:monday, 2)
-  logbook.record_creeps(List.filled(49, 5))
+  logbook.record_answers(List.filled(49, 5))
   logbook.record_stars(:monday, 1)
-  logbook.record_creeps([7, 8])
+  logbook.record_answers([7, 8])
   logbook.record_stars(:wednesday, 3)
-  logbook.record_creeps([])
+  logbook.record_answers([])
   expect logbook.total_stars() == 5 and logbook.night_to_play() == :tuesday
-  expect logbook.creeps.size == 50 and logbook.creeps.last() == 8
+  expect logbook.errors.size == 50 and logbook.errors.last() == 8
 }

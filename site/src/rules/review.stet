@@ -12,7 +12,7 @@ const guess_reach = 200.0
 pub data Crossing { stride: Int, rope: Int, point: Point, walked: F64 }
 
 // The middle of a high step is where the player expected a rope. `creep` is how much further on it
-// really was, in centimeters, so it's positive if the rope crept closer in their memory.
+// really was, in centimeters, so it's positive if the high step was early.
 pub data Guess { crossing: Crossing, creep: Int }
 
 // It covers the strides from `first` up to, but not including, `end`.
@@ -62,8 +62,6 @@ pub fn Review.needless_count(self) -> Int {
 
   @high_steps.count(step => step.is_needless)
 }
-
-pub fn Review.creeps(self) -> List<Int> { @high_steps.filter_map(step => step.guess?.creep) }
 
 fn walked_before(walk: Walk, stride: Int) -> F64 {
   walk.strides[..stride].sum(it => it.path.length())

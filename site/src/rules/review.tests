@@ -19,19 +19,23 @@ fn straight_home(high_steps: [Int]) -> Walk {
 
 fn stars_of(walk: Walk) -> Int { stars_for(walk, review(walk)) }
 
-test "a high step that comes early is needless, and shows that the rope crept closer" {
+fn creeps_of(morning: Review) -> List<Int> {
+  morning.high_steps.filter_map(step => step.guess?.creep)
+}
+
+test "a high step that comes early is needless, and is measured against the rope" {
   // The middles are at x = 190 and 730, and the ropes are at 300 and 690.
   morning = review(straight_home([1, 19]))
   expect morning.high_steps.map(step => step.middle.x) == [190, 730]
   expect morning.high_steps.map(step => step.is_needless) == [true, false]
-  expect morning.creeps() == [110, -40]
+  expect creeps_of(morning) == [110, -40]
   expect morning.trips.map(trip => trip.point) == [Point { x: 300, y: 600 }]
   expect morning.walked == 1080.0 and morning.near_misses == []
 }
 
-test "a high step that's far from any rope says nothing about memory" {
+test "a high step that's far from any rope is neither early nor late" {
   morning = review(straight_home([27]))
-  expect morning.needless_count() == 1 and morning.creeps() == []
+  expect morning.needless_count() == 1 and creeps_of(morning) == []
 }
 
 test "a high step is a guess at a rope that's up to 2 m before or after it, and no further" {

@@ -15,35 +15,57 @@ pub fn stars_for(walk: Walk, review: Review) -> Stars {
   if review.needless_count() > 0 { 2 } else { 3 }
 }
 
-// Which way the ropes moved in the player's memory. The distances are averages, in centimeters.
-pub type Drift = unknown | steady | scattered | closer(Int) | further(Int)
+// An error, or a lean, of up to this many centimeters is as good as none.
+pub const spot_on_reach = 20
 
-// Strides are 30 cm, so nobody can aim better than about half of that.
-const steady_reach = 20
-
-// Guesses that are this far out on average are scattered, if they mostly cancel each other.
+// Answers that are this far out on average are scattered, even if they cancel each other.
 const scattered_reach = 40
 
-pub fn drift_of(creeps: [Int]) -> Drift {
-  if creeps.is_empty() { return :unknown }
-  (lean, miss) = (average(creeps), average(creeps.map(creep => creep.abs())))
-  if miss >= scattered_reach and 2 * lean.abs() <= miss { return :scattered }
-  if lean > steady_reach {
-    :closer(lean)
-  } else if lean < -steady_reach {
-    :further(-lean)
-  } else {
-    :steady
+// The lean is the average error, and the miss is the average size of the errors.
+pub data Reading { lean: Int, miss: Int }
+
+pub fn reading_of(errors: [Int]) -> Reading? {
+  claim (result is none) == errors.is_empty()
+  claim if result is some(reading) {
+    2 * (reading.lean * errors.size - errors.sum()).abs() <= errors.size
+      and 2 * (reading.miss * errors.size - errors.sum(error => error.abs())).abs() <= errors.size
+  }
+
+  if errors.is_empty() { return none }
+  Reading {
+    lean: average(errors.sum(), errors.size),
+    miss: average(errors.sum(error => error.abs()), errors.size),
   }
 }
 
-fn average(numbers: [Int]) -> Int {
-  (F64(numbers.sum()) / F64(numbers.size)).round().to_int_clamped()
+// A half goes away from zero, so that neither closer nor further is favored.
+fn average(total: Int, count: Int) -> Int {
+  (2 * total + if total < 0 { -count } else { count }) / (2 * count)
 }
 
+// Which way things moved in the player's memory.
+pub type Drift = unknown | steady | scattered | closer | further
+
+pub fn drift_of(errors: [Int]) -> Drift {
+  reading = reading_of(errors) else return :unknown
+  if reading.lean > spot_on_reach { return :closer }
+  if reading.lean < -spot_on_reach { return :further }
+  if reading.miss >= scattered_reach { :scattered } else { :steady }
+}
+
+// Nobody whose answers were all spot on is told that their memory is bad.
+pub proof fn good_answers_stay_put(errors: [Int]) {
+  require not errors.is_empty(), every error in errors { -20 <= error <= 20 }
+  claim drift_of(errors) == :steady
+}
+
+expect reading_of([2, -1020, 3]) == Reading { lean: -338, miss: 342 }
+expect reading_of([20, 21])?.lean == 21 and reading_of([-20, -21])?.lean == -21
 expect drift_of([]) == :unknown
 expect drift_of([20]) == :steady and drift_of([-20]) == :steady
-expect drift_of([80, -15]) == :closer(33)
-expect drift_of([-21]) == :further(21)
+expect drift_of([20, 20, 21]) == :steady
+expect drift_of([80, -15]) == :closer
+expect drift_of([21]) == :closer and drift_of([-21]) == :further
+expect drift_of([39, -39]) == :steady and drift_of([40, -40]) == :scattered
 expect drift_of([90, -80]) == :scattered
-expect drift_of([160, -110]) == :scattered
+expect drift_of([160, -110]) == :closer

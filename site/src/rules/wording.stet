@@ -1,6 +1,6 @@
 // The sentences of the morning's report.
 import ./review { Review }
-import ./verdict { Drift, Stars, drift_of }
+import ./verdict { Drift, Stars, reading_of, spot_on_reach }
 import ./walk { Walk }
 
 pub table headline(stars: Stars) -> Str {
@@ -54,48 +54,45 @@ fn listed(names: [Text]) -> Text {
 }
 
 pub table memory_headline(drift: Drift) -> Str {
-  :unknown    => "No ropes to measure"
-  :steady     => "The ropes stayed put"
-  :scattered  => "The ropes wandered both ways"
-  :closer(_)  => "The ropes crept closer"
-  :further(_) => "The ropes slipped away"
+  :unknown   => "Nothing to measure"
+  :steady    => "Things stayed put"
+  :scattered => "Things wandered both ways"
+  :closer    => "Things crept closer"
+  :further   => "Things slipped away"
 }
 
-pub fn memory_story(drift: Drift) -> Text {
-  match drift {
-    :unknown =>
-      "Step high near a rope that you cross, and the morning shows where you thought it was."
-    :steady => "You remembered them just about where they were."
-    :scattered => "You expected some too soon, and some too late."
-    :closer(distance) => "On average, you expected them {distance} cm too soon."
-    :further(distance) => "On average, you expected them {distance} cm too late."
-  }
+pub fn memory_story(errors: [Int]) -> Text {
+  reading = reading_of(errors)
+    else return "Answer a question before sunrise, and the morning shows how near you were."
+  "That’s a lean of {leaning(reading.lean)}, with a miss of {reading.miss} cm."
 }
 
-// What the map says beside one remembered rope.
+fn leaning(error: Int) -> Text {
+  if error == 0 { return "0 cm" }
+  "{error.abs()} cm {if error > 0 { "closer" } else { "further" }}"
+}
+
+pub fn error_tag(error: Int) -> Text {
+  if error.abs() <= spot_on_reach { "spot on" } else { leaning(error) }
+}
+
+// What the map says beside a high step.
 pub fn creep_tag(creep: Int) -> Text {
-  match drift_of([creep]) {
-    :closer(distance) => "{distance} cm closer"
-    :further(distance) => "{distance} cm further"
-    else => "spot on"
-  }
+  if creep.abs() <= spot_on_reach { return "spot on" }
+  "{creep.abs()} cm {if creep > 0 { "early" } else { "late" }}"
 }
 
-// One night is a small sample, so this sums up the guesses of many.
-pub fn habit(creeps: [Int]) -> Text? {
-  if creeps.size < 3 { return none }
-  tendency = match drift_of(creeps) {
-    :closer(distance) => "ran {distance} cm too soon"
-    :further(distance) => "ran {distance} cm too late"
-    else => "lean neither way"
-  }
-
-  "Your last {creeps.size} guesses {tendency}."
+// One night is a small sample, so this sums up the answers of many.
+pub fn habit(errors: [Int]) -> Text? {
+  if errors.size < 3 { return none }
+  reading = try reading_of(errors)
+  "Your last {errors.size} answers lean {leaning(reading.lean)}, with a miss of {reading.miss} cm."
 }
 
 expect habit([90, 90]) is none
-expect habit([-30, -60, 0]) == "Your last 3 guesses ran 30 cm too late."
-expect habit([-70, 70, 0]) == "Your last 3 guesses lean neither way."
+expect habit([-30, -60, 0]) == "Your last 3 answers lean 30 cm further, with a miss of 30 cm."
+expect habit([-70, 70, 0]) == "Your last 3 answers lean 0 cm, with a miss of 47 cm."
 expect listed([]) == "nobody" and listed(["Olaf"]) == "Olaf"
 expect listed(["Olaf", "Dev twice", "Yuki"]) == "Olaf, Dev twice and Yuki"
-expect [113, -28, 20].map(creep_tag) == ["113 cm closer", "28 cm further", "spot on"]
+expect [21, -21, 20, -20].map(error_tag) == ["21 cm closer", "21 cm further", "spot on", "spot on"]
+expect [113, -28, 20].map(creep_tag) == ["113 cm early", "28 cm late", "spot on"]
