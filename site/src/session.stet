@@ -36,7 +36,10 @@ pub var answers: List<Answer> = []
 
 tested claim (@morning is not none) == (tonight.phase == some(:morning))
 
-pub var shows_route = false
+// What the morning's map has on it.
+pub type Overlay = walk | route | answers
+
+pub var overlay = Overlay.walk
 pub var remarks: List<Remark> = []
 
 var steering = Steering()
@@ -50,7 +53,7 @@ pub fn start() {
   @invitation = none
   @morning = none
   @answers = []
-  @shows_route = false
+  @overlay = :walk
   @remarks = []
   sound.wake_up()
 
@@ -113,7 +116,7 @@ action show_remarks(heard: List<Remark>) {
   @remarks = []
 }
 
-pub fn show_route(is_shown: Bool) { @shows_route = is_shown }
+pub fn show(chosen: Overlay, is_shown: Bool) { @overlay = if is_shown { chosen } else { :walk } }
 
 pub fn press_key(key: Str, is_repeat: Bool) {
   // A key that was down before this question came up goes on repeating.

@@ -1,6 +1,6 @@
 // The canvas, and the loop that keeps it moving.
 import browser
-import ./paint/morning { draw_morning, draw_solution, settling_time }
+import ./paint/morning { draw_memory, draw_morning, draw_solution, settling_time }
 import ./paint/pen { Pen }
 import ./paint/night { draw_night, draw_showpiece }
 import ./paint/scenery { Scenery }
@@ -9,7 +9,7 @@ import ./rules/geometry { Point }
 import ./rules/layout { field_height, field_width }
 import ./rules/pitching { pitch }
 import ./rules/quiz { question_count }
-import ./session
+import ./session { Overlay }
 import ./tonight
 
 // The first screen shows a campsite of its own, so it gives nothing away.
@@ -19,16 +19,8 @@ const showpiece = pitch(:saturday, 12).solution.layout
 const longest_frame = 100
 
 // Once the morning has settled there's no need to paint each frame, which spares a phone's battery.
-type StillPicture = walk | solution
-
-live still_picture: StillPicture? = if tonight.game is some(game) and game.phase == :morning {
-  if session.shows_route {
-    :solution
-  } else if game.time_in_phase > settling_time {
-    :walk
-  } else {
-    none
-  }
+live still_picture: Overlay? = if tonight.game is some(game) and game.phase == :morning {
+  if session.overlay != :walk or game.time_in_phase > settling_time { session.overlay } else { none }
 } else {
   none
 }
@@ -36,7 +28,7 @@ live still_picture: StillPicture? = if tonight.game is some(game) and game.phase
 fn animate(canvas: HTMLCanvasElement) {
   pen = canvas.get_context("2d") else return
   var scenery = Scenery(), last_frame = (await Window.next_frame()).round()
-  var drawn: StillPicture? = none
+  var drawn: Overlay? = none
   loop {
     now = (await Window.next_frame()).round()
     session.advance((now - last_frame).to_int_clamped(0, longest_frame))
@@ -56,10 +48,10 @@ fn draw(pen: Pen, edit scenery: Scenery, now: F64) {
 
   if game.phase != :morning { return draw_night(pen, edit scenery, game) }
   review = session.morning else panic("the walk is reviewed at sunrise")
-  if session.shows_route {
-    draw_solution(pen, edit scenery, game.walk, game.campsite.solution)
-  } else {
-    draw_morning(pen, edit scenery, game.walk, review, game.time_in_phase)
+  match session.overlay {
+    :walk => draw_morning(pen, edit scenery, game.walk, review, game.time_in_phase)
+    :route => draw_solution(pen, edit scenery, game.walk, game.campsite.solution)
+    :answers => draw_memory(pen, edit scenery, game.walk.layout, session.answers)
   }
 }
 
@@ -118,7 +110,8 @@ fn caption(current: Game?) -> Text {
       asked = game.quiz.confirmed.size
       "Question {asked + 1} of {question_count}: {["north-east", "due east", "south-east"][asked]}."
     }
-    :morning if session.shows_route => "This way takes {game.campsite.solution.high_steps.size.with_noun("high step", "high steps")}, and wakes nobody."
+    :morning if session.overlay == :answers => "Blue dots are your marks, and diamonds the real spots."
+    :morning if session.overlay == :route => "This way takes {game.campsite.solution.high_steps.size.with_noun("high step", "high steps")}, and wakes nobody."
     :morning => "Good morning. Here’s what really happened."
   }
 }

@@ -11,7 +11,7 @@ const trip_red = "#e03127"
 const cleared_yellow = "#ffe066"
 const needless_violet = "#b98af5"
 const near_miss_orange = "#ff8c1a"
-const memory_blue = "#1659c9"
+pub const memory_blue = "#1659c9"
 
 // A remembered rope is drawn this far to each side of the camper's path.
 const ghost_reach = 85.0

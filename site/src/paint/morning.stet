@@ -1,8 +1,10 @@
 // The field by daylight, with the night's walk played back over it.
 import browser
-import ../rules/layout { field_height, field_width }
+import ../rules/answers { Answer }
+import ../rules/layout { Layout, field_height, field_width }
 import ../rules/review { Review }
 import ../rules/walk { Walk }
+import ./answers as remembered
 import ./beam { darkness }
 import ./feet { draw_foot, footprint }
 import ./marks
@@ -101,6 +103,13 @@ fn draw_mishaps(pen: Pen, review: Review, shown: Int) {
   for trip in review.trips {
     if trip.stride < shown { marks.draw_trip(pen, trip.point) }
   }
+}
+
+// The answers take the place of the walk.
+pub fn draw_memory(pen: Pen, edit scenery: Scenery, layout: Layout, given: [Answer]) {
+  scenery.draw(pen, layout, :sun)
+  draw_sunshine(pen)
+  remembered.draw_answers(pen, given)
 }
 
 // The verified route takes the place of the marks, and the player's own footprints fade behind it.

@@ -3,7 +3,7 @@ import ../rules/game { Game }
 import ../rules/review { Review }
 import ../rules/verdict { drift_of, stars_for }
 import ../rules/wording { error_tag, habit, headline, memory_headline, memory_story, story }
-import ../session
+import ../session { Overlay }
 import ./share { ShareButton }
 import ./stars { StarRow }
 import ./week { Week }
@@ -36,19 +36,24 @@ pub view Morning(game: Game, review: Review) {
     </ul>
     <Memory errors={session.answers.map(answer => Int(answer.error()))}/>
     <div class="extras">
-      <label>
-        <input
-          type="checkbox"
-          role="switch"
-          checked={session.shows_route}
-          on.change={session.show_route(checked)}
-        />
-        "Show a clean route"
-      </label>
+      if not session.answers.is_empty() { <MapSwitch overlay={:answers} label="Show what I remembered"/> }
+      <MapSwitch overlay={:route} label="Show a clean route"/>
       if session.latest_pitch is some(pitch) { <ShareButton pitch={pitch}/> }
     </div>
     <Week takes_focus={false}/>
   </section>
+}
+
+view MapSwitch(overlay: Overlay, label: Str) {
+  <label>
+    <input
+      type="checkbox"
+      role="switch"
+      checked={session.overlay == overlay}
+      on.change={session.show(overlay, checked)}
+    />
+    {label}
+  </label>
 }
 
 view Memory(errors: List<Int>) {

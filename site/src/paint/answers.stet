@@ -1,0 +1,58 @@
+// The night's answers, on the morning's map.
+import ../rules/answers { Answer }
+import ../rules/geometry { Point, Segment }
+import ../rules/wording { error_tag }
+import ./marks { memory_blue }
+import ./pen { Pen, disc, label, polygon, rule }
+import ./tags { spot_for_tag, tag_at }
+
+const ink = "#33291c"
+
+// These tags get twice the usual room, so that they can be large enough for a phone.
+const tag_scale = 2
+
+pub fn draw_answers(pen: Pen, answers: [Answer]) {
+  spots = spots_for_tags(answers)
+  for n, answer in answers {
+    rule(pen, answer.line, 6.0, ink)
+    disc(pen, answer.line.from, 16.0, ink)
+    rule(pen, Segment { from: gap_of(answer).at(0.5), to: spots[n] }, 5.0, memory_blue)
+  }
+
+  for gap in answers.map(gap_of) {
+    rule(pen, gap, 14.0, memory_blue)
+    disc(pen, gap.from, 31.0, "white")
+    disc(pen, gap.from, 26.0, memory_blue)
+  }
+
+  // The real spot is smaller than the mark, so both show when an answer is spot on.
+  for n, answer in answers {
+    polygon(pen, diamond(gap_of(answer).to, 23), ink)
+    polygon(pen, diamond(gap_of(answer).to, 16), "#ffe066")
+    label(pen, error_tag(answer.error()), spots[n], 46.0, "white", memory_blue)
+  }
+}
+
+// It runs from the mark to the real spot.
+fn gap_of(answer: Answer) -> Segment {
+  Segment { from: answer.line.at_distance(answer.mark), to: answer.line.at_distance(answer.truth) }
+}
+
+fn diamond(center: Point, reach: Int) -> List<Point> {
+  [(0, -reach), (reach, 0), (0, reach), (-reach, 0)].map(((x, y)) => center.plus(Point { x, y }))
+}
+
+// A tag may cover a piece of a line if it has to, so everything else counts for far more.
+fn spots_for_tags(answers: [Answer]) -> List<Point> {
+  lines = answers.flat_map(answer => List.filled_by(16, n => answer.line.at(F64(n) / 15.0)))
+  var busy = answers.flat_map(answer => [answer.line.from, gap_of(answer).from, gap_of(answer).to])
+  var spots = List<Point>()
+  for answer in answers {
+    weighted = busy.flat_map(point => List.filled(20, point)) + lines
+    spot = spot_for_tag(gap_of(answer).at(0.5), weighted, scale: tag_scale)
+    busy.extend(tag_at(spot, scale: tag_scale))
+    spots.push(spot)
+  }
+
+  spots
+}
