@@ -116,7 +116,9 @@ action show_remarks(heard: List<Remark>) {
   @remarks = []
 }
 
-pub fn show(chosen: Overlay, is_shown: Bool) { @overlay = if is_shown { chosen } else { :walk } }
+pub fn show(chosen: Overlay, is_shown: Bool) {
+  @overlay = if is_shown { chosen } else { :walk }
+}
 
 pub fn press_key(key: Str, is_repeat: Bool) {
   // A key that was down before this question came up goes on repeating.

@@ -20,7 +20,11 @@ const longest_frame = 100
 
 // Once the morning has settled there's no need to paint each frame, which spares a phone's battery.
 live still_picture: Overlay? = if tonight.game is some(game) and game.phase == :morning {
-  if session.overlay != :walk or game.time_in_phase > settling_time { session.overlay } else { none }
+  if session.overlay != :walk or game.time_in_phase > settling_time {
+    session.overlay
+  } else {
+    none
+  }
 } else {
   none
 }
@@ -110,7 +114,8 @@ fn caption(current: Game?) -> Text {
       asked = game.quiz.confirmed.size
       "Question {asked + 1} of {question_count}: {["north-east", "due east", "south-east"][asked]}."
     }
-    :morning if session.overlay == :answers => "Blue dots are your marks, and diamonds the real spots."
+    :morning if session.overlay == :answers =>
+      "Blue dots are your marks, and diamonds the real spots."
     :morning if session.overlay == :route => "This way takes {game.campsite.solution.high_steps.size.with_noun("high step", "high steps")}, and wakes nobody."
     :morning => "Good morning. Here’s what really happened."
   }

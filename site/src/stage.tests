@@ -1,7 +1,7 @@
 import test_tabs { BrowserTab, css, wait }
 import ./helpers {
-  blunder_home, canvas, color_at, is_black, monday, open_at, open_in_the_dark, scale_of,
-  sleep_until_morning, wait_for_the_dark, walk,
+  blunder_home, canvas, color_at, colors_at, is_black, monday, open_at, open_in_the_dark, saturday,
+  scale_of, sleep_until_morning, stagger_east, wait_for_the_dark, walk,
 }
 
 with test_tabs
@@ -198,4 +198,21 @@ test "no other kind of mark is hidden by the camper who lay down on it" {
   walk(tab, "right", high)
   sleep_here(tab)
   expect is_painted(tab, x, 732, color)
+}
+
+// Whether there's white writing across a point. This is true of any digit, in any font.
+fn has_number_at(tab: BrowserTab, x: Int, y: Int) -> Bool {
+  across = List.filled_by(11, n => Point { x: x - 10 + 2 * n, y })
+  colors_at(tab, across).any(color => color.r > 230 and color.g > 230 and color.b > 240)
+}
+
+test "two trips at one knot have a larger burst with a number on it, and a lone trip doesn't" {
+  set_time_limit(120s)
+  tab = open_in_the_dark(saturday)
+  stagger_east(tab, 30)
+  sleep_here(tab)
+  expect tab.texts(css(".tally .trip")) == ["5 trips"]
+  expect [537, 646, 989].map(x => has_number_at(tab, x, 841)) == [true, true, false]
+  expect [537, 646, 989].map(x => is_painted(tab, x, 875, (224, 49, 39))) == [true, true, false]
+  expect is_painted(tab, 989, 841, (224, 49, 39))
 }

@@ -2,10 +2,11 @@
 import browser
 import math { tau }
 import ../rules/geometry { Point, Segment }
+import ../rules/piles { piles_of }
 import ../rules/review { Guess, HighStep, NearMiss }
 import ../rules/walk { Walk }
 import ../rules/wording { creep_tag }
-import ./pen { Pen, disc, label, polygon, polyline, rule, stroke_with }
+import ./pen { Pen, disc, label, polygon, polyline, rule, stroke_with, write }
 
 const trip_red = "#e03127"
 const cleared_yellow = "#ffe066"
@@ -16,9 +17,18 @@ pub const memory_blue = "#1659c9"
 // A remembered rope is drawn this far to each side of the camper's path.
 const ghost_reach = 85.0
 
-pub fn draw_trip(pen: Pen, point: Point) {
-  polygon(pen, burst(point, 36.0), "white")
-  polygon(pen, burst(point, 28.0), trip_red)
+// Trips at one spot share a larger burst, which says how many they are.
+pub fn draw_trips(pen: Pen, points: [Point]) {
+  piles = piles_of(points)
+  for pile in piles {
+    radius = if pile.count > 1 { 50.0 } else { 28.0 }
+    polygon(pen, burst(pile.point, radius + 8.0), "white")
+    polygon(pen, burst(pile.point, radius), trip_red)
+  }
+
+  for pile in piles {
+    if pile.count > 1 { write(pen, "{pile.count}", pile.point, 44.0, "white") }
+  }
 }
 
 fn burst(center: Point, radius: F64) -> List<Point> {

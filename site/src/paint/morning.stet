@@ -100,9 +100,7 @@ fn draw_mishaps(pen: Pen, review: Review, shown: Int) {
     if miss.stride < shown { marks.draw_near_miss(pen, miss) }
   }
 
-  for trip in review.trips {
-    if trip.stride < shown { marks.draw_trip(pen, trip.point) }
-  }
+  marks.draw_trips(pen, review.trips.filter(trip => trip.stride < shown).map(trip => trip.point))
 }
 
 // The answers take the place of the walk.

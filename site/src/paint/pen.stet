@@ -51,9 +51,7 @@ pub fn stroke_with(pen: Pen, width: F64, color: Str) {
 
 // A word on a rounded tag.
 pub fn label(pen: Pen, text: Str, center: Point, size: F64, ink: Str, paper: Str) {
-  pen.font = "700 {size}px ui-rounded, system-ui, sans-serif"
-  pen.text_align = :center
-  pen.text_baseline = :middle
+  set_font(pen, size)
   (width, height) = (pen.measure_text(text).width + size * 0.9, size * 1.45)
   pen.fill_style = paper
   pen.begin_path()
@@ -65,6 +63,17 @@ pub fn label(pen: Pen, text: Str, center: Point, size: F64, ink: Str, paper: Str
     height / 2.0,
   )
   pen.fill()
+  write(pen, text, center, size, ink)
+}
+
+pub fn write(pen: Pen, text: Str, center: Point, size: F64, ink: Str) {
+  set_font(pen, size)
   pen.fill_style = ink
   pen.fill_text(text, center.x, F64(center.y) + size * 0.05)
+}
+
+fn set_font(pen: Pen, size: F64) {
+  pen.font = "700 {size}px ui-rounded, system-ui, sans-serif"
+  pen.text_align = :center
+  pen.text_baseline = :middle
 }

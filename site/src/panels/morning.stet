@@ -36,7 +36,9 @@ pub view Morning(game: Game, review: Review) {
     </ul>
     <Memory errors={session.answers.map(answer => Int(answer.error()))}/>
     <div class="extras">
-      if not session.answers.is_empty() { <MapSwitch overlay={:answers} label="Show what I remembered"/> }
+      if not session.answers.is_empty() {
+        <MapSwitch overlay={:answers} label="Show what I remembered"/>
+      }
       <MapSwitch overlay={:route} label="Show a clean route"/>
       if session.latest_pitch is some(pitch) { <ShareButton pitch={pitch}/> }
     </div>

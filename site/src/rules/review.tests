@@ -2,9 +2,11 @@ import ./compass { Direction }
 import ./geometry { line }
 import ./layout { Layout, Rope, small_field }
 import ./nights { Night }
+import ./piles { piles_of }
 import ./pitching { pitch }
 import ./verdict { stars_for }
 import ./walk { east, go, north, south, west }
+import ./wording { creep_tag }
 
 // Walks east for 36 strides, to bed, and steps high after each of these numbers of strides.
 fn straight_home(high_steps: [Int]) -> Walk {
@@ -100,6 +102,24 @@ test "three stars can be had on every campsite" (night: Night, seed: Int) {
 
 // This campsite has a tight spot that a search could get through by stepping high over nothing.
 expect stars_of(pitch(:saturday, 748).solution) == 3
+
+test "30 strides across Saturday's field are two trips at each of two knots, and one more" {
+  var walk = pitch(:saturday, 77).begin_walk()
+  go(edit walk, east, 30)
+  expect piles_of(review(walk).trips.map(trip => trip.point)).map(pile => pile.count) == [2, 2, 1]
+}
+
+test "on Monday's field, one trip lies between a high step that's early and one that's late" {
+  var walk = pitch(:monday, 3).begin_walk()
+  for strides in [12, 6] {
+    go(edit walk, east, strides)
+    expect walk.step_high()
+  }
+
+  go(edit walk, east, 4)
+  expect piles_of(review(walk).trips.map(trip => trip.point)).map(pile => pile.count) == [1]
+  expect creeps_of(review(walk)).map(creep_tag) == ["113 cm early", "28 cm late"]
+}
 
 // The rest of this file is a slow model of the morning, written from README.md.
 
