@@ -216,3 +216,15 @@ test "two trips at one knot have a larger burst with a number on it, and a lone 
   expect [537, 646, 989].map(x => is_painted(tab, x, 875, (224, 49, 39))) == [true, true, false]
   expect is_painted(tab, 989, 841, (224, 49, 39))
 }
+
+test "each high step of the clean route has a number, and two that are end to end are parted" {
+  set_time_limit(120s)
+  tab = open_in_the_dark(saturday)
+  sleep_here(tab)
+  tab.click("Show a clean route")
+  wait(200ms)
+
+  // They run from x = 480 to 600, from there to 720, and from 960 to 1080.
+  expect [540, 600, 660, 1020].map(x => has_number_at(tab, x, 841)) == [true, false, true, true]
+  expect [578, 587, 600].map(x => color_at(tab, Point { x, y: 841 }).g > 200) == [true, false, true]
+}

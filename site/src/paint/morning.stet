@@ -2,13 +2,13 @@
 import browser
 import ../rules/answers { Answer }
 import ../rules/layout { Layout, field_height, field_width }
-import ../rules/review { Review }
+import ../rules/review { Review, review }
 import ../rules/walk { Walk }
 import ./answers as remembered
 import ./beam { darkness }
 import ./feet { draw_foot, footprint }
 import ./marks
-import ./pen { Pen, cover, disc, fill_field, label, rule }
+import ./pen { Pen, cover, disc, fill_field, label, polyline }
 import ./scenery { Scenery }
 import ./tags { spot_for_tag, tag_at }
 import ./tents { draw_ropes }
@@ -115,17 +115,25 @@ pub fn draw_solution(pen: Pen, edit scenery: Scenery, walk: Walk, solution: Walk
   scenery.draw(pen, walk.layout, :sun)
   draw_sunshine(pen)
   draw_footprints(pen, walk, walk.strides.size, "#587d46")
-  draw_route(pen, solution, 5.0, "#123b4a")
-  draw_route(pen, solution, 0.0, "#7ff5ea")
+  draw_route(pen, solution)
 }
 
-// It's a dotted line, which turns solid for a high step.
-fn draw_route(pen: Pen, solution: Walk, outline: F64, color: Str) {
+// It's a dotted line, with a numbered bar for each high step.
+fn draw_route(pen: Pen, solution: Walk) {
+  (outline, color) = ("#123b4a", "#7ff5ea")
   for stride in solution.strides {
-    if stride.is_high {
-      rule(pen, stride.path, 22.0 + 2.0 * outline, color)
-    } else {
-      disc(pen, stride.path.to, 7.0 + outline, color)
-    }
+    if stride.is_high { continue }
+    disc(pen, stride.path.to, 12.0, outline)
+    disc(pen, stride.path.to, 7.0, color)
   }
+
+  // Each bar's outline goes over the one before, which parts two that are end to end.
+  steps = review(solution).high_steps
+  for step in steps {
+    bar = solution.strides[step.first..step.end].flat_map(it => [it.path.from, it.path.to])
+    polyline(pen, bar, 32.0, outline)
+    polyline(pen, bar, 22.0, color)
+  }
+
+  for n, step in steps { label(pen, "{n + 1}", step.middle, 36.0, "white", outline) }
 }
