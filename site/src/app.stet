@@ -3,6 +3,7 @@ import widgets/floating
 import widgets/shortcuts
 import widgets/toasts
 import widgets/tooltips
+import ./paint/answers as remembered { draw_answers }
 import ./paint/morning as daylight
 import ./paint/scenery { Scenery }
 import ./paint/tents { draw_ropes, draw_tent }
@@ -34,14 +35,14 @@ claim before daylight.draw_morning(_, _, walk, _, _) {
   tonight.game is some(game) and game.phase == :morning and identical(walk, game.walk)
 }
 
-// Nothing is measured until the questions are over, and then it's the night's own marks and field.
-claim before measure(layout, marks) {
-  tonight.game is some(game)
-    and game.phase == :morning
-    and identical(layout, game.walk.layout)
-    and identical(marks, game.quiz.confirmed[..])
+// No answer is measured, or put on the map, until the questions are over.
+claim never uses measure except [Game.answers]
+
+claim before daylight.draw_memory(_, _, layout, _) {
+  tonight.game is some(game) and game.phase == :morning and identical(layout, game.walk.layout)
 }
 
+claim never uses draw_answers except [daylight.draw_memory]
 claim never uses draw_tent except [Scenery.draw]
 claim never uses draw_ropes except [Scenery.draw, daylight.draw_morning]
 

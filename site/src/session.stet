@@ -1,7 +1,7 @@
 // The page's state, apart from the game in tonight.stet, and everything that can change it.
 import router
 import storage
-import ./rules/answers { Answer, measure }
+import ./rules/answers { Answer }
 import ./rules/game { Cue, Game }
 import ./rules/geometry { Point }
 import ./rules/links { Pitch }
@@ -69,6 +69,7 @@ pub fn advance(elapsed: Milliseconds) {
 // This does nothing unless a question is up.
 pub fn reply(given: Reply) {
   cues = tonight.reply(given)
+  if cues.has(:sunrise) and tonight.game is some(game) { greet_the_morning(game) }
   if not cues.is_empty() { react_to(cues) }
 }
 
@@ -86,7 +87,6 @@ fn react_to(cues: [Cue]) {
   // This is the stride that reached bed. A walk that's given up has no stars to save.
   if playing.phase == :dark and playing.walk.is_home() { save_stars(playing.night, playing.walk) }
   if cues.has(:question) { begin_a_question() }
-  if cues.has(:sunrise) { greet_the_morning(playing) }
 }
 
 fn save_stars(night: Night, walk: Walk) {
@@ -101,8 +101,10 @@ fn begin_a_question() {
 }
 
 fn greet_the_morning(game: Game) {
+  proved require game.phase == :morning
+
   @morning = review(game.walk)
-  @answers = measure(game.walk.layout, game.quiz.confirmed)
+  @answers = game.answers()
   errors = @answers.map(answer => answer.error())
   @logbook.change(it => it.record_answers(errors))
   if game.walk.is_home() { @chosen_night = game.night.next() else game.night }

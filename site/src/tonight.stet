@@ -63,5 +63,7 @@ pub fn reply(given: Reply) -> List<Cue> {
     @game is some(later) and identical(later.walk, earlier.walk)
   }
 
+  claim if result.has(:sunrise) { @game?.phase == some(:morning) }
+
   if edit @game is some(playing) { playing.reply(given) } else { [] }
 }

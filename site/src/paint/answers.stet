@@ -48,7 +48,8 @@ fn spots_for_tags(answers: [Answer]) -> List<Point> {
   var busy = answers.flat_map(answer => [answer.line.from, gap_of(answer).from, gap_of(answer).to])
   var spots = List<Point>()
   for answer in answers {
-    weighted = busy.flat_map(point => List.filled(20, point)) + lines
+    var weighted = busy.flat_map(point => List.filled(20, point))
+    weighted.extend(lines)
     spot = spot_for_tag(gap_of(answer).at(0.5), weighted, scale: tag_scale)
     busy.extend(tag_at(spot, scale: tag_scale))
     spots.push(spot)

@@ -1,4 +1,5 @@
 // One night from start to finish: what the player may do when, and how long everything takes.
+import ./answers { Answer, measure }
 import ./campsite { Campsite }
 import ./layout { Obstacle }
 import ./nights { Night }
@@ -214,9 +215,17 @@ pub fn Game.reply(edit self, reply: Reply) -> List<Cue> {
   if @quiz.confirmed.size > answered { [:question] } else { [] }
 }
 
+// They're measured in the field that was shown, and the walk has no say in them.
+pub fn Game.answers(self) -> List<Answer> {
+  proved require @phase == :morning
+  claim identical(result, measure(@campsite.solution.layout, @quiz.confirmed))
+
+  measure(@walk.layout, @quiz.confirmed)
+}
+
 fn Game.enter(edit self, phase: Phase) {
   proved require @sweep.is_over() or phase == :sweeping
-  proved require Int(phase) == Int(@phase) + 1
+  proved require Int(phase) == Int(@phase) + 1, phase != :morning
 
   @phase = phase
   @time_in_phase = 0

@@ -57,6 +57,9 @@ pub fn drift_of(errors: [Int]) -> Drift {
 pub proof fn good_answers_stay_put(errors: [Int]) {
   require not errors.is_empty(), every error in errors { -20 <= error <= 20 }
   claim drift_of(errors) == :steady
+
+  sum_bounds(errors, error => error, -20, 20)
+  sum_bounds(errors, error => error.abs(), 0, 20)
 }
 
 expect reading_of([2, -1020, 3]) == Reading { lean: -338, miss: 342 }
