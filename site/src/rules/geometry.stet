@@ -213,10 +213,8 @@ pub proof fn a_touch_is_on_both(line: Segment, thing: Segment, touch: Fraction) 
   }
 
   (before, after) = (thing.side_of(line.from), thing.side_of(line.to))
-  prove second - first == before - after
   if first != second {
     prove touch.part == before.abs() and touch.whole == (before - after).abs()
-    straddling_meets(thing, line)
   }
 }
 
@@ -234,9 +232,7 @@ pub proof fn no_touch_is_missed(
   (before, after) = (thing.side_of(line.from), thing.side_of(line.to))
   (first, second) = (line.side_of(thing.from), line.side_of(thing.to))
   (one, another, end) = (line.reach_of(thing.from), line.reach_of(thing.to), line.reach_of(line.to))
-  measures_of_a_meeting(thing, line, along_thing, along_line, whole)
   lies_between(first, second, 0, along_thing, whole)
   lies_between(before, after, 0, along_line, whole)
-  is_zero_only_there(before, after, along_line, whole)
   overlap_begins_no_later(one, another, end, along_thing, along_line, whole)
 }

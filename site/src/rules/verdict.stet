@@ -59,7 +59,6 @@ pub proof fn good_answers_stay_put(errors: [Int]) {
   claim drift_of(errors) == :steady
 
   sum_bounds(errors, error => error, -20, 20)
-  sum_bounds(errors, error => error.abs(), 0, 20)
 }
 
 expect reading_of([2, -1020, 3]) == Reading { lean: -338, miss: 342 }

@@ -28,42 +28,6 @@ proof fn keeps_sign(a: Int, times_a: Int, b: Int, times_b: Int) {
   claim (a > 0) == (b > 0) and (a < 0) == (b < 0)
 }
 
-// Two segments meet if each has an end on either side of the other's line, or on it.
-proof fn straddling_meets(thing: Segment, line: Segment) {
-  spec first = line.side_of(thing.from)
-  spec second = line.side_of(thing.to)
-  spec before = thing.side_of(line.from)
-  spec after = thing.side_of(line.to)
-
-  require first != second
-  require min(first, second) <= 0 <= max(first, second)
-  require min(before, after) <= 0 <= max(before, after)
-
-  claim meet_at(thing, line, first.abs(), before.abs(), (before - after).abs())
-}
-
-// The point where two segments meet measures the same, whichever of them it's taken from.
-proof fn measures_of_a_meeting(
-  thing: Segment,
-  line: Segment,
-  along_thing: Int,
-  along_line: Int,
-  whole: Int,
-) {
-  require meet_at(thing, line, along_thing, along_line, whole)
-
-  spec rest = whole - along_thing
-  claim thing.side_of(line.from) * (whole - along_line) + thing.side_of(line.to) * along_line == 0
-  claim line.side_of(thing.from) * rest + line.side_of(thing.to) * along_thing == 0
-  claim line.reach_of(thing.from) * rest + line.reach_of(thing.to) * along_thing
-    == line.reach_of(line.to) * along_line
-}
-
-proof fn is_zero_only_there(a: Int, b: Int, weight: Int, whole: Int) {
-  require whole > 0, 0 <= weight <= whole, a * (whole - weight) + b * weight == 0
-  claim a.abs() * whole == weight * (a - b).abs()
-}
-
 // The stretch from `a` to `b` has a point in common with the one from 0 to `end`.
 proof fn overlap_begins_no_later(a: Int, b: Int, end: Int, weight: Int, along: Int, whole: Int) {
   require whole > 0, end >= 0, 0 <= weight <= whole, 0 <= along <= whole
