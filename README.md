@@ -53,7 +53,12 @@ what I remembered" puts them on the map.
   saved are dropped.
 - The line about your habit appears once three answers are kept, if some are from an earlier night.
 - Space, F, and a key or a finger that was already down when a question came up do nothing in it.
-- Trips at one spot, and high steps that are end to end on the clean route, can each be counted.
+- Enter confirms wherever the focus is, unless you've tabbed to "Skip to morning", which it then
+  presses. While the sound button's tooltip is showing, the first Escape only closes that.
+- The lean and the miss are rounded before the headline is chosen, and a half goes away from zero.
+  The gauge runs 2 m each way, and a larger error's dot sits at its end.
+- A trip that's under 55 cm from an earlier trip's burst shares it, and the burst says how many they
+  are. The clean route's high steps are numbered.
 - A friend's field earns stars like any other, and opening its link again gives the same field.
 - With two fingers on the field, the later one steers. Opposite keys cancel while they're both down.
 - The smallest screens that it's laid out for are 320 by 480 upright, and 480 by 300 sideways.
@@ -100,31 +105,49 @@ It's also only tested that the whole field is on the screen, with no notice or t
 
 **In the dark you see only your feet.** It's proved that the scenery, the tents and the ropes are
 never painted between the light going out and the morning, whatever the camper is doing, and that
-each such frame is blacked out before the feet go on. That the black is opaque, and that no other
-shape gives the field away, is only tested, by reading pixels during each thing that the camper can
-do on one field.
+each such frame is blacked out before the feet or a question go on. That the black is opaque, and
+that no other shape gives the field away, is only tested, by reading pixels during each thing that
+the camper can do on one field.
+
+**The questions give nothing away.** It's proved that the sun comes up just when the questions are
+over, and that no answer is measured or put on the map before then. A question is painted in place
+of the feet, from just its line and your mark, and its line depends only on your starting spot. That
+the pixels and the words beside them show nothing else is only tested.
+
+**Each answer is measured against the first thing on its line.** It's proved, in exact fractions,
+that no rope or wall has a point on a line before the place that's found, and that one is there
+unless it's the line's end. It's proved that each confirmed mark is measured on its own question's
+line, in the field that was shown, and is never changed. The lean and the miss are proved to be the
+averages to the nearest centimeter, and answers that are all within 20 cm to count as staying put.
+Turning the fraction into centimeters is tested against a slow model. Where a key or a press puts
+the mark, the rounding of an error, the other headlines and what the page shows are only tested.
+
+**Answering or skipping never changes a walk.** It's proved that nothing changes a walk, or its
+trips, once it has reached bed or been given up. Recording answers is proved to keep the last 50,
+and to leave the stars alone. When stars and answers are saved is only tested.
 
 **The morning tells the truth.** It's proved that a high step is called needless just if none of its
 strides crossed a rope, that stars follow the three conditions above, and that recording a night
-never loses one. A guess is proved to be within 2 m, and to be made whenever a crossing is, given
-the distances walked. Those distances, choosing the nearest crossing, and near misses are tested
-against a slow model. The morning's map, the rest of its wording, and that the stars you earned are
-the ones shown and saved, are only tested. Nobody has listened to the sound.
+never loses one. A high step's tag is proved to be within 2 m, and to be worked out whenever a
+crossing is, given the distances walked. Those distances, choosing the nearest crossing, and near
+misses are tested against a slow model. Grouping trips into bursts is proved to keep their total.
+The morning's map, the rest of its wording, and that the stars you earned are the ones shown and
+saved, are only tested. Nobody has listened to the sound.
 
 **Where the proofs stop.** It's proved that a camper who's standing sets off when they're steered
 and keeps no old tap, and that a stride that's due goes where it's steered. Turning keys and touches
 into that direction or into a high step, and the timing of the night, are only tested. The proofs are
 about calls that return, so they don't rule out a panic. Those about handlers and painting rest on
 Stet's experimental model of a page, and say which functions are called, not what a pixel or a view
-shows. The game can be changed only by the four functions in tonight.stet. A fifth would need the
+shows. The game can be changed only by the five functions in tonight.stet. A sixth would need the
 same claim as they have, and the prover wouldn't notice if that were left out.
 
 ## The code
 
 It's all in site/src.
 
-- rules/ has no vars or views. Start with walk.stet, campsite.stet and game.stet. The algebra
-  behind some proofs is in rules/lemmas/.
+- rules/ has no vars or views. Start with walk.stet, campsite.stet and game.stet. The questions are
+  in quiz.stet and answers.stet, and the algebra behind some proofs is in rules/lemmas/.
 - paint/ draws on the canvas, and stage.stet runs the frames.
 - tonight.stet has the game, and session.stet the rest of the page's state.
 - app.stet has the keys and the claims about every handler, and panels/ what's beside the field.

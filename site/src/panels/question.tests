@@ -227,3 +227,8 @@ test "the notice that the stars couldn't be saved hides none of them" {
     expect is_all_in_view(tab, width, height)
   }
 }
+
+test "no amount of clicking about breaks the questions" {
+  set_time_limit(120s)
+  open_at_the_questions(saturday).run_random_steps(40)
+}
