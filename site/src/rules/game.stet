@@ -233,6 +233,7 @@ fn Game.enter(edit self, phase: Phase) {
 
 fn Game.feel_the_way(edit self, edit steering: Steering) -> List<Cue> {
   proved require @phase == :dark
+  claim @is_announced_by(result, old self)
 
   if @time_in_motion < @motion.time { return [] }
   if @walk.is_home() {
