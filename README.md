@@ -10,7 +10,9 @@ this one has been tried only in Chromium.
 
 ## How to play
 
-1. Choose a night and switch on the flashlight (F). It sweeps the field once, and dies.
+1. Choose a night and switch on the flashlight (F). It sweeps the field once, and dies. To get
+   going sooner, press F again or "I've seen enough", and you can walk within a second. That costs
+   nothing and earns nothing.
 2. Walk to the yellow tent with the arrow keys or WASD, or press and hold where you want to go. You
    see only your feet. Touching any side of your own tent gets you into bed.
 3. Press Space, or the big button, where you expect a rope. A high step covers your next four
@@ -33,11 +35,18 @@ the nearest centimeter. It's spot on up to 20 cm either way, and otherwise close
 
 The *lean* is the average error, and the *miss* is the average size of the errors. Things crept
 closer or slipped away if the lean is over 20 cm. Otherwise they wandered both ways if the miss is
-40 cm or more, and else stayed put. Only confirmed answers count, and none changes your stars. "Show
-what I remembered" puts them on the map.
+40 cm or more, and else stayed put. The report gives them as "You were 101 cm off on average, and
+leaned 1 cm closer", and a lean of 0 as "leaned neither way". Only confirmed answers count, and none
+changes your stars. "Show what I remembered" puts them on the map.
 
 ## What the brief left open
 
+- Once you've seen enough, the beam hurries through the rest of its sweep, in 0.8 s at most, and goes
+  out with no flicker. It can't just go out, since a rope that it hadn't shown could then trip you.
+- For the same reason, no frame swings the beam past anything without lighting it. So on a device
+  that draws under 12 frames a second, the wait can be over a second. It's never over 11 frames.
+- F and "I've seen enough" count only while the beam is sweeping or flickering, and only once. An F
+  that's held from before then doesn't count.
 - Each rope belongs to a tent, and tripping on it wakes whoever sleeps there, even if they've been
   woken before. You stumble over the rope and go on. One stride over two ropes is two trips.
 - A foot that lands exactly on a rope counts as being on one fixed side of it. So stepping on and back
