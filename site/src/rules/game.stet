@@ -12,7 +12,7 @@ const fumbling_time = 900
 pub const flicker_time = 700
 pub const bedtime = 1400
 
-// A night goes through these in order.
+// A night goes through these in order. A player who has seen enough is spared the flickering.
 pub type Phase = fumbling | sweeping | flickering | dark | bedtime | recalling | morning
 
 // What the camper is in the middle of. They can't take another stride until it's over.
@@ -44,6 +44,7 @@ pub type Game {
   pub readonly walk: Walk,
   pub readonly quiz: Quiz,
   pub readonly sweep: Sweep = Sweep(),
+  pub readonly has_seen_enough: Bool = false,
   pub readonly phase: Phase = :fumbling,
   pub readonly time_in_phase: Int = 0,
   pub readonly motion: Motion = :standing,
@@ -53,7 +54,7 @@ pub type Game {
   // The field that's walked is the one that was verified, at every moment of the night.
   claim identical(@walk.layout, @campsite.solution.layout)
   claim @walk.allowance == @campsite.solution.allowance
-  // The light never goes out early, and nobody can walk, or trip, until it has.
+  // The light never goes out before the sweep is over, and nobody can walk, or trip, until it has.
   claim @sweep.is_over() or @phase is :fumbling | :sweeping
   claim if @phase is :fumbling | :sweeping | :flickering {
     @walk.strides.is_empty() and @walk.high_steps.is_empty()
@@ -113,7 +114,7 @@ pub spec fn Game.is_on_show(self) -> Bool { @phase is :sweeping | :flickering | 
 
 pub fn Game.new(night: Night, take campsite: Campsite) -> Game {
   claim result.night == night and identical(result.campsite, campsite)
-  claim result.phase == :fumbling
+  claim result.phase == :fumbling and not result.has_seen_enough
 
   Game { night, walk: campsite.begin_walk(), quiz: Quiz(campsite.solution.layout.start), campsite }
 }
@@ -121,7 +122,10 @@ pub fn Game.new(night: Night, take campsite: Campsite) -> Game {
 // Plays one frame.
 pub fn Game.advance(edit self, elapsed: Milliseconds, edit steering: Steering) -> List<Cue> {
   // The night gets on: the beam moves, and a stride that's due goes where the player steers it.
-  claim if old @phase == :sweeping { @phase == :flickering or @sweep.aim > old @sweep.aim }
+  claim if old @phase == :sweeping {
+    @phase == (if @has_seen_enough { :dark } else { :flickering }) or @sweep.aim > old @sweep.aim
+  }
+
   claim if (old self).is_ready_to_stride(elapsed)
       and (old steering).pace(old @walk.position()) is some(pace) {
     target = old @walk.position().plus(pace)
@@ -148,6 +152,9 @@ pub fn Game.advance(edit self, elapsed: Milliseconds, edit steering: Steering) -
   // The questions have no time limit, and nothing that steers the camper can answer one.
   claim identical(@quiz, old @quiz)
 
+  // Only the player can say that they've seen enough.
+  claim @has_seen_enough == old @has_seen_enough
+
   @time_in_phase += elapsed
   @time_in_motion += elapsed
   if @phase == :dark { return @feel_the_way(edit steering) }
@@ -157,7 +164,10 @@ pub fn Game.advance(edit self, elapsed: Milliseconds, edit steering: Steering) -
     return [cue]
   }
 
-  if @phase == :sweeping { @sweep.advance(elapsed, @night.battery) }
+  if @phase == :sweeping {
+    if @has_seen_enough { @sweep.hurry(elapsed) } else { @sweep.advance(elapsed, @night.battery) }
+  }
+
   []
 }
 
@@ -166,11 +176,22 @@ pub fn Game.advance(edit self, elapsed: Milliseconds, edit steering: Steering) -
 fn Game.next_phase(self) -> (Phase, Cue)? {
   match @phase {
     :fumbling if @time_in_phase >= fumbling_time => (:sweeping, :light_on)
+    :sweeping | :flickering if @has_seen_enough and @sweep.is_over() => (:dark, :light_out)
     :sweeping if @sweep.is_over() => (:flickering, :light_dying)
     :flickering if @time_in_phase >= flicker_time => (:dark, :light_out)
     :bedtime if @time_in_phase >= bedtime => (:recalling, :question)
     else => none
   }
+}
+
+// Ends the wait for the dark. The light can't go out just yet, since a rope that it hadn't shown
+// could then trip the player.
+pub fn Game.see_enough(edit self) {
+  // It counts just while the light is on, and changes nothing else.
+  claim @has_seen_enough == (old @has_seen_enough or @phase is :sweeping | :flickering)
+  claim identical(self, Game { ..old self, has_seen_enough: @has_seen_enough })
+
+  if @phase is :sweeping | :flickering { @has_seen_enough = true }
 }
 
 // Returns whether a high step began.
@@ -225,7 +246,9 @@ pub fn Game.answers(self) -> List<Answer> {
 
 fn Game.enter(edit self, phase: Phase) {
   proved require @sweep.is_over() or phase == :sweeping
-  proved require Int(phase) == Int(@phase) + 1, phase != :morning
+  proved require phase != :morning
+  proved require Int(phase) == Int(@phase) + 1
+    or (@has_seen_enough and @phase == :sweeping and phase == :dark)
 
   @phase = phase
   @time_in_phase = 0

@@ -185,3 +185,69 @@ test "on any campsite and any screen, the keys can follow the verified route to 
   expect game.walk.strides == solution.strides and game.walk.trips == []
   expect game.phase == :recalling and game.walk.is_home()
 }
+
+// A game whose light has been on for so many frames, or has just gone out.
+fn game_after(night: Night, frames: Int, frame: Milliseconds) -> Game {
+  var game = Game(night, small_campsite()), steering = Steering()
+  while game.phase == :fumbling { _ = game.advance(frame, edit steering) }
+  for _ in 0..frames {
+    if game.phase != :dark { _ = game.advance(frame, edit steering) }
+  }
+
+  game
+}
+
+fn frames_until_dark(edit game: Game, frame: Milliseconds) -> Int {
+  var steering = Steering(), frames = 0
+  while game.phase != :dark {
+    _ = game.advance(frame, edit steering)
+    frames += 1
+  }
+
+  frames
+}
+
+test "with no press, each night's light lasts for as long as it always has" {
+  times = Night.all.map(night => {
+    var game = game_after(night, 0, 20)
+    frames_until_dark(edit game, 20) * 20
+  })
+
+  expect times == [7720, 5720, 7720, 6720, 7720, 6720, 5220]
+}
+
+test "whenever the player has seen enough, the dark comes within a second, and no later for it" {
+  (night, frame) = (each(Night.all), each(7, 16, 50, 88))
+  var waiting = game_after(night, 0, frame), unhurried = copy waiting, steering = Steering()
+  for frames_left in reverse 1..=frames_until_dark(edit unhurried, frame) {
+    var hurried = copy waiting
+    hurried.see_enough()
+    frames = frames_until_dark(edit hurried, frame)
+    expect frames * frame <= 1000 and frames <= frames_left
+    _ = waiting.advance(frame, edit steering)
+  }
+}
+
+test "on a slow screen the beam takes only the frames that it needs to show everything" {
+  frame = each(100, 60_000)
+  var game = game_after(:monday, 0, frame)
+  game.see_enough()
+  expect frames_until_dark(edit game, frame) == 11 and game.sweep.is_over()
+}
+
+test "seeing enough counts for nothing before the light is on, or once it's out" {
+  var early = Game(:monday, small_campsite()), late = game_in_the_dark()
+  early.see_enough()
+  late.see_enough()
+  expect early == Game(:monday, small_campsite()) and late == game_in_the_dark()
+}
+
+test "after seeing enough the light clicks off, and the same keys make the same night" {
+  var hurried = game_after(:monday, each(0, 200, 360), 20), waited = game_in_the_dark()
+  var steering = Steering()
+  hurried.see_enough()
+  expect play(edit hurried, edit steering, 1000) == [:light_out]
+  steering.press_key("ArrowRight")
+  expect play(edit hurried, edit steering, 20_000) == play(edit waited, edit steering, 20_000)
+  expect hurried.walk == waited.walk and hurried.quiz == waited.quiz
+}

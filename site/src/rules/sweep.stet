@@ -12,6 +12,9 @@ pub const quarter_turn = 100_000
 // The beam is at full brightness this far to each side of its aim, which is about 16 degrees.
 pub const beam_spread = 22_000
 
+// A beam that's hurried swings this far in a millisecond, so a whole sweep takes 0.8 s.
+const hurried_swing = 250
+
 pub type Bearing = Int where -quarter_turn <= it <= quarter_turn
 
 pub type Milliseconds = Int where 0 <= it <= 60_000
@@ -75,8 +78,21 @@ pub fn Sweep.advance(edit self, elapsed: Milliseconds, duration: Milliseconds) {
   claim @skips_nothing_since(old self)
   claim @aim > old @aim or @is_over()
 
+  @swing_by(elapsed * (quarter_turn / 2 + @aim.abs()) * 22 / (10 * duration))
+}
+
+// Swings the beam on by one frame for a player who has seen enough. It still shows them every rope.
+pub fn Sweep.hurry(edit self, elapsed: Milliseconds) {
+  claim @skips_nothing_since(old self)
+  claim @aim > old @aim or @is_over()
+
+  @swing_by(elapsed * hurried_swing)
+}
+
+fn Sweep.swing_by(edit self, swing: Int) {
+  claim @skips_nothing_since(old self)
+
   spec earlier = self
-  swing = elapsed * (quarter_turn / 2 + @aim.abs()) * 22 / (10 * duration)
   @aim = min(@aim + swing.clamp(1, beam_spread), quarter_turn)
   proof a_short_swing_skips_nothing(earlier, self)
 }
