@@ -33,7 +33,7 @@
 
 .stage { grid-area: stage; position: sticky; top: 1.25rem; align-self: start; }
 canvas { display: block; width: 100%; border-radius: 14px; background: #060812; box-shadow: 0 0 0 1px #ffffff2b; }
-canvas, .step-high { touch-action: none; user-select: none; -webkit-user-select: none; }
+canvas, .step-high, .seen-enough { touch-action: none; user-select: none; -webkit-user-select: none; }
 
 .panel { grid-area: panel; display: flex; flex-direction: column; gap: 1.1rem; min-width: 0; }
 .panel :is(h2, p, ol, ul) { margin: 0; }
@@ -43,8 +43,11 @@ canvas, .step-high { touch-action: none; user-select: none; -webkit-user-select:
 .how-to { display: grid; gap: 0.6rem; padding-left: 1.3rem; color: #b9bdd0; }
 .how-to strong, .how-to ::marker { color: #ffd873; }
 
-.allowance { display: grid; gap: 0.3rem; }
-.pips { display: flex; gap: 0.4rem; }
+/* The button is no taller than the two lines beside it, so nothing moves when it goes. */
+.allowance { display: grid; grid-template-columns: max-content 1fr; gap: 0.3rem 0.4rem; }
+.allowance :is(h2, p) { grid-column: 1; }
+.seen-enough { grid-area: 1 / 2 / 3; justify-self: end; gap: 0.4rem; padding: 0 0.6rem; line-height: 1.15; white-space: normal; }
+.pips { grid-column: 1 / -1; display: flex; gap: 0.4rem; }
 .pips span { display: grid; place-items: center; width: 2.4rem; height: 2.4rem; border-radius: 50%; color: #2b1d00; background: #ffd873; transition: 0.3s; }
 .pips .spent { color: #59607d; background: #ffffff10; }
 .step-high { min-height: 4rem; }
@@ -117,6 +120,8 @@ canvas, .step-high { touch-action: none; user-select: none; -webkit-user-select:
     column-gap: 1rem;
     padding-inline: 0.75rem;
   }
+
+  .seen-enough kbd { display: none; }
 }
 
 /* On an upright screen the panel goes under the field, with the big button near a thumb. */
@@ -143,7 +148,7 @@ canvas, .step-high { touch-action: none; user-select: none; -webkit-user-select:
 }
 
 @media (hover: none) {
-  .big kbd { display: none; }
+  :is(.big, .seen-enough) kbd { display: none; }
 }
 
 @media (prefers-reduced-motion: reduce) {

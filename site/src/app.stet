@@ -50,7 +50,7 @@ claim never uses draw_ropes except [Scenery.draw, daylight.draw_morning]
 live is_night = tonight.phase is some(phase) and phase != :morning
 live is_asking = tonight.phase == some(:recalling)
 
-type Command = step_high | confirm | skip | start | toggle_sound
+type Command = see_enough | step_high | confirm | skip | start | toggle_sound
 
 const sound_command = shortcuts.Command { id: Command.toggle_sound, label: "Sound", keys: "m" }
 
@@ -64,6 +64,7 @@ live commands: List<shortcuts.Command<Command>> = if @is_asking {
   ]
 } else if @is_night {
   [
+    shortcuts.Command { id: Command.see_enough, label: "I've seen enough", keys: "f" },
     shortcuts.Command { id: Command.step_high, label: "Step high", keys: "space" },
     shortcuts.Command { id: Command.step_high, label: "Step high", keys: "shift+space" },
     sound_command,
@@ -94,6 +95,7 @@ fn hear_key(event: KeyEvent) {
 
 fn run(command: Command) {
   match command {
+    :see_enough => tonight.see_enough()
     :step_high => tonight.step_high()
     :confirm => session.reply(:confirm)
     :skip => session.reply(:skip)

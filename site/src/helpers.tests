@@ -11,6 +11,11 @@ pub fn open_at(address: Str) -> BrowserTab {
   tab
 }
 
+// This returns within 20 ms of the frame in which the beam comes on.
+pub fn wait_for_the_beam(tab: BrowserTab) {
+  while not tab.has_text(css(".caption"), "Remember the ropes") { wait(20ms) }
+}
+
 pub fn wait_for_the_dark(tab: BrowserTab) {
   expect becomes_true(10s, () => tab.is_enabled("Step high"))
 }

@@ -1,5 +1,5 @@
 // The night that's being played. Only this file can change it, so whatever a handler does, it does
-// by these five functions. Keep the file this small, and have any new function claim `is_kept`.
+// by these six functions. Keep the file this small, and have any new function claim `is_kept`.
 import ./rules/game { Cue, Game }
 import ./rules/links { Pitch }
 import ./rules/pitching { pitch }
@@ -43,6 +43,17 @@ pub fn advance(elapsed: Milliseconds, edit steering: Steering) -> List<Cue> {
   }
 
   if edit @game is some(playing) { playing.advance(elapsed, edit steering) } else { [] }
+}
+
+pub fn see_enough() {
+  claim is_kept(old @game, @game)
+  claim if old @game is some(earlier) {
+    @game is some(later)
+      and identical(later.walk, earlier.walk)
+      and (later.has_seen_enough or earlier.phase is not :sweeping | :flickering)
+  }
+
+  if edit @game is some(playing) { playing.see_enough() }
 }
 
 pub fn step_high() {

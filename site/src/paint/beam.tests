@@ -1,5 +1,5 @@
 import test_tabs { BrowserTab, css, wait }
-import ../helpers { colors_at, is_black, open_at, wait_for_the_dark }
+import ../helpers { color_at, colors_at, is_black, open_at, wait_for_the_beam, wait_for_the_dark }
 import ../rules/layout { Layout }
 import ../rules/nights { Night }
 import ../rules/pitching { pitch }
@@ -67,4 +67,24 @@ test "on every night, the painted beam is the one that's proved, and it shows ev
     night,
     pitch(night, seed).solution.layout,
   )
+}
+
+test "a player who has seen enough at once is still shown every rope, however slow the screen" {
+  set_time_limit(120s)
+  rate = each(2, 10, 25)
+  ropes = pitch(:sunday, 5).solution.layout.ropes
+  points = ropes.flat_map(rope => [0.05, 0.5, 1.0].map(share => rope.line.at(share)))
+  tab = open_at("/?night=sunday&pitch=5")
+  tab.set_frame_rate(rate)
+  tab.press("f")
+  wait_for_the_beam(tab)
+  tab.press("f")
+  var unseen = copy points
+  for _ in 0..max(rate, 11) {
+    unseen.retain(point => color_at(tab, point).b <= 170)
+    wait(1s / rate)
+  }
+
+  expect unseen == []
+  expect tab.is_enabled("Step high") and colors_at(tab, points).all(is_black)
 }

@@ -13,6 +13,19 @@ pub view NightPanel(game: Game) {
     <div class="allowance">
       <h2>"{game.night.title} night"</h2>
       <p id="high-steps-left">"{@left.with_noun("high step", "high steps")} left"</p>
+      // This has a place of its own, so that a second or a late press can't land on Step high. Like
+      // that button, it acts as it's pressed, since a finger may be waiting on the field.
+      if game.phase is :fumbling | :sweeping | :flickering {
+        <button
+          class="seen-enough"
+          aria-label="I've seen enough"
+          disabled={game.phase == :fumbling}
+          on.pointerdown={if event.button == 0 { tonight.see_enough() }}
+          on.click={if event.click_count == 0 { tonight.see_enough() }}
+        >
+          "I've seen enough" <KeyCaps keys="f"/>
+        </button>
+      }
       <div class="pips" aria-hidden="true">
         for n in 0..game.walk.allowance {
           <span class.spent={n >= @left}><Icon name={icons.footprints}/></span>
