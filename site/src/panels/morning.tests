@@ -107,7 +107,7 @@ test "marks that all fall short mean that things crept closer" {
   answer(tab, [260, 330, 100])
   expect memory(tab) == [
     "Things crept closer",
-    "That’s a lean of 68 cm closer, with a miss of 68 cm.",
+    "You were 68 cm off on average, and leaned 68 cm closer.",
     "Line by line: 82 cm closer, 80 cm closer, 43 cm closer.",
   ]
   expect dots(tab) == ["0.30", "0.30", "0.40"] and stars_shown(tab) == "0 of 3 stars"
@@ -121,7 +121,7 @@ test "good marks mean that things stayed put, wherever the camper walked" {
   answer(tab, [340, 410, 140])
   expect memory(tab) == [
     "Things stayed put",
-    "That’s a lean of 2 cm closer, with a miss of 2 cm.",
+    "You were 2 cm off on average, and leaned 2 cm closer.",
     "Line by line: spot on, spot on, spot on.",
   ]
 }
@@ -136,7 +136,7 @@ test "errors that cancel mean that things wandered, and a mark that's skipped do
   tab.press("escape")
   expect memory(tab) == [
     "Things wandered both ways",
-    "That’s a lean of 1 cm closer, with a miss of 101 cm.",
+    "You were 101 cm off on average, and leaned 1 cm closer.",
     "Line by line: 102 cm closer, 100 cm further.",
   ]
 }
@@ -152,7 +152,7 @@ test "an error of over 10 m stays on the gauge, and is kept in full" {
   answer(tab, [140])
   expect memory(tab) == [
     "Things slipped away",
-    "That’s a lean of 338 cm further, with a miss of 342 cm.",
+    "You were 342 cm off on average, and leaned 338 cm further.",
     "Line by line: spot on, 1020 cm further, spot on.",
   ]
   expect dots(tab) == ["0.50", "1.00", "0.50"]
@@ -162,7 +162,7 @@ test "an error of over 10 m stays on the gauge, and is kept in full" {
   sleep_until_morning(tab)
   expect tab.stored(:local, "logbook") == `{"best":{},"errors":[2,-1020,3]}`
   expect tab.texts(css("#habit"))
-    == ["Your last 3 answers lean 338 cm further, with a miss of 342 cm."]
+    == ["Your last 3 answers were 342 cm off on average, and leaned 338 cm further."]
 }
 
 test "an old logbook keeps its stars, and the habit begins afresh with the answers" {
@@ -183,7 +183,18 @@ test "an old logbook keeps its stars, and the habit begins afresh with the answe
   }
 
   expect habits[0] == []
-  expect habits[1] == ["Your last 6 answers lean 35 cm closer, with a miss of 35 cm."]
+  expect habits[1] == ["Your last 6 answers were 35 cm off on average, and leaned 35 cm closer."]
+}
+
+test "a habit whose errors cancel leans neither way" {
+  set_time_limit(120s)
+  tab = open_at_the_questions(saturday)
+  tab.store(:local, "logbook", `{"best":{},"errors":[-82,-80,-43]}`)
+  answer(tab, [260, 330, 100])
+  expect tab.texts(css(".memory p, #habit")) == [
+    "You were 68 cm off on average, and leaned 68 cm closer.",
+    "Your last 6 answers were 68 cm off on average, and leaned neither way.",
+  ]
 }
 
 test "two tabs that are asked at the same time both keep their answers" {

@@ -51,7 +51,7 @@ test "giving up loses no stars, and offers the same night again" {
   sleep_until_morning(tab)
   expect forecast(tab) == ["Sunday: 10 tents, 4.5 s of light", "3 of 21 stars"]
   expect tab.texts(css("#habit"))
-    == ["Your last 3 answers lean 40 cm closer, with a miss of 40 cm."]
+    == ["Your last 3 answers were 40 cm off on average, and leaned 40 cm closer."]
 }
 
 test "a logbook that can't be read counts as an empty one" {

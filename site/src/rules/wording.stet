@@ -1,6 +1,6 @@
 // The sentences of the morning's report.
 import ./review { Review }
-import ./verdict { Drift, Stars, reading_of, spot_on_reach }
+import ./verdict { Drift, Reading, Stars, reading_of, spot_on_reach }
 import ./walk { Walk }
 
 pub table headline(stars: Stars) -> Str {
@@ -64,11 +64,15 @@ pub table memory_headline(drift: Drift) -> Str {
 pub fn memory_story(errors: [Int]) -> Text {
   reading = reading_of(errors)
     else return "Answer a question before sunrise, and the morning shows how near you were."
-  "That’s a lean of {leaning(reading.lean)}, with a miss of {reading.miss} cm."
+  "You were {summary(reading)}."
+}
+
+fn summary(reading: Reading) -> Text {
+  "{reading.miss} cm off on average, and leaned {leaning(reading.lean)}"
 }
 
 fn leaning(error: Int) -> Text {
-  if error == 0 { return "0 cm" }
+  if error == 0 { return "neither way" }
   "{error.abs()} cm {if error > 0 { "closer" } else { "further" }}"
 }
 
@@ -86,12 +90,18 @@ pub fn creep_tag(creep: Int) -> Text {
 pub fn habit(errors: [Int]) -> Text? {
   if errors.size < 3 { return none }
   reading = try reading_of(errors)
-  "Your last {errors.size} answers lean {leaning(reading.lean)}, with a miss of {reading.miss} cm."
+  "Your last {errors.size} answers were {summary(reading)}."
 }
 
 expect habit([90, 90]) is none
-expect habit([-30, -60, 0]) == "Your last 3 answers lean 30 cm further, with a miss of 30 cm."
-expect habit([-70, 70, 0]) == "Your last 3 answers lean 0 cm, with a miss of 47 cm."
+
+expect habit([-30, -60, 0])
+  == "Your last 3 answers were 30 cm off on average, and leaned 30 cm further."
+
+expect habit([-70, 70, 0])
+  == "Your last 3 answers were 47 cm off on average, and leaned neither way."
+
+expect memory_story([-70, 70]) == "You were 70 cm off on average, and leaned neither way."
 expect listed([]) == "nobody" and listed(["Olaf"]) == "Olaf"
 expect listed(["Olaf", "Dev twice", "Yuki"]) == "Olaf, Dev twice and Yuki"
 expect [21, -21, 20, -20].map(error_tag) == ["21 cm closer", "21 cm further", "spot on", "spot on"]
