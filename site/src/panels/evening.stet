@@ -15,7 +15,9 @@ pub view Evening() {
     <Week takes_focus={true}/>
     <ol class="how-to">
       <li>
-        <strong>"Look hard."</strong> " Find your yellow tent, and the ropes on the way to it."
+        <strong>"Look hard."</strong>
+        " Find your yellow tent, and the ropes on the way to it. To get going sooner, press "
+        <KeyCaps keys="f"/> " again, or “I've seen enough”."
       </li>
       <li>
         <strong>"Walk in the dark"</strong>
@@ -24,6 +26,10 @@ pub view Evening() {
       <li>
         <strong>"Step high"</strong> " with " <KeyCaps keys="space"/>
         " or the big button, where you expect a rope. It lasts {strides_per_high_step} strides, so begin about two short. You only get a few."
+      </li>
+      <li>
+        <strong>"Answer three questions"</strong>
+        " before sunrise, about where you remember the ropes and tents."
       </li>
     </ol>
   </section>
