@@ -8,6 +8,8 @@ import ./steering { Steering }
 import ./sweep { Milliseconds, Sweep, quarter_turn }
 import ./walk { Pace, Walk, owner_of }
 
+part lemmas/game
+
 const fumbling_time = 900
 pub const flicker_time = 700
 pub const bedtime = 1400
@@ -68,6 +70,8 @@ pub type Game {
   claim every method { @sweep == old @sweep or @phase == :sweeping }
   claim every method { @sweep.skips_nothing_since(old @sweep) }
   claim every method { @carries_on(old self) }
+  // A press from before the beam came on is never kept for later.
+  claim if @phase == :fumbling { not @has_seen_enough }
 
 // It's the same night, and only later. The light never comes back on, and no stride, trip or high
 // step is taken back. A walk that has ended stays as it is, and so do its stars.
@@ -192,6 +196,23 @@ pub fn Game.see_enough(edit self) {
   claim identical(self, Game { ..old self, has_seen_enough: @has_seen_enough })
 
   if @phase is :sweeping | :flickering { @has_seen_enough = true }
+}
+
+pub proof fn seeing_enough_ends_the_wait(game: Game, frames: [Milliseconds], steering: Steering) {
+  require game.phase is :sweeping | :flickering
+
+  spec hurried = game.after_seeing_enough()
+
+  // With slower frames than these, showing every rope can take over a second.
+  claim if frames.all(frame => frame <= 88) and hurried.wait_in(frames, steering) is some(wait) {
+    wait < 1000
+  }
+
+  // However slow they are, it's never later than it would have been.
+  claim hurried.waits_no_longer_than(game, frames, steering)
+
+  if frames.all(frame => frame <= 88) { a_hurried_wait_is_short(hurried, frames, steering) }
+  a_hurried_beam_stays_ahead(hurried, game, frames, steering)
 }
 
 // Returns whether a high step began.

@@ -78,6 +78,9 @@ pub fn Sweep.advance(edit self, elapsed: Milliseconds, duration: Milliseconds) {
   claim @skips_nothing_since(old self)
   claim @aim > old @aim or @is_over()
 
+  // No night's beam is as fast as a hurried one.
+  claim if duration >= 2000 { @aim <= old @aim + max(elapsed * hurried_swing, 1) }
+
   @swing_by(elapsed * (quarter_turn / 2 + @aim.abs()) * 22 / (10 * duration))
 }
 
