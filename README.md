@@ -44,9 +44,10 @@ changes your stars. "Show what I remembered" puts them on the map.
 - Once you've seen enough, the beam hurries through the rest of its sweep, in 0.8 s at most, and goes
   out with no flicker. It can't just go out, since a rope that it hadn't shown could then trip you.
 - For the same reason, no frame swings the beam past anything without lighting it. So on a device
-  that draws under 12 frames a second, the wait can be over a second. It's never over 11 frames.
+  that draws under 12 frames a second, the wait can be over a second. It's then 11 frames at most.
 - F and "I've seen enough" count only while the beam is sweeping or flickering, and only once. An F
-  that's held from before then doesn't count.
+  that's held from before then doesn't count. The button goes when the light does, and no other takes
+  its place.
 - Each rope belongs to a tent, and tripping on it wakes whoever sleeps there, even if they've been
   woken before. You stumble over the rope and go on. One stride over two ropes is two trips.
 - A foot that lands exactly on a rope counts as being on one fixed side of it. So stepping on and back
@@ -106,11 +107,23 @@ seeds.
 anyone. A campsite is checked as it's made, and it's proved that none has a rope that's outside the
 16 m by 12.8 m picture or behind the camper. It's proved that the sweep passes every direction in
 front of the camper, and that each one is between the beam's two edges in the frame that passes it,
-however slow the frames are. Every rope is proved to be painted, after the tents and the hedge.
-Turning the edges into angles is a tested claim. That the page paints each frame, and that the ropes
-then show brightly, is tested by following the pixels through one sweep for each of the seven
-nights. That no rope lies under the camper's feet is checked by the generator, and only tested.
-It's also only tested that the whole field is on the screen, with no notice or tooltip over it.
+however slow the frames are, and even if you've seen enough. Every rope is proved to be painted,
+after the tents and the hedge. Turning the edges into angles is a tested claim. That the page paints
+each frame, and that the ropes then show brightly, is tested by following the pixels through one
+sweep for each of the seven nights, and through a hurried one at three frame rates. That no rope
+lies under the camper's feet is checked by the generator, and only tested. It's also only tested
+that the whole field is on the screen, with no notice or tooltip over it.
+
+**Once you've seen enough, you can walk within a second.** It's proved that the dark comes within a
+second's worth of frames, if none of them is over 88 ms. With slower ones the rule above comes
+first. Whatever the frames, it's proved to come no later than it would have. That F and the button
+say so, that the page counts its frames in real time, and that the button is in view, are only
+tested. So is the timing of a night with no press.
+
+**Saying so never changes the field, your high steps or what a walk earns.** It's proved that a
+press changes nothing but a note that you've seen enough, and only while the light is on. It's proved
+that no stride is taken and no high step is spent before the dark, and that stars are read from the
+walk alone. That the same keys then make the same walk and the same report is only tested.
 
 **In the dark you see only your feet.** It's proved that the scenery, the tents and the ropes are
 never painted between the light going out and the morning, whatever the camper is doing, and that
@@ -145,11 +158,11 @@ saved, are only tested. Nobody has listened to the sound.
 
 **Where the proofs stop.** It's proved that a camper who's standing sets off when they're steered
 and keeps no old tap, and that a stride that's due goes where it's steered. Turning keys and touches
-into that direction or into a high step, and the timing of the night, are only tested. The proofs are
-about calls that return, so they don't rule out a panic. Those about handlers and painting rest on
-Stet's experimental model of a page, and say which functions are called, not what a pixel or a view
-shows. The game can be changed only by the five functions in tonight.stet. A sixth would need the
-same claim as they have, and the prover wouldn't notice if that were left out.
+into that direction or into a high step, and the rest of the night's timing, are only tested. The
+proofs are about calls that return, so they don't rule out a panic. Those about handlers and
+painting rest on Stet's experimental model of a page, and say which functions are called, not what a
+pixel or a view shows. The game can be changed only by the six functions in tonight.stet. A seventh
+would need the same claim as they have, and the prover wouldn't notice if that were left out.
 
 ## The code
 
