@@ -75,94 +75,112 @@ changes your stars. "Show what I remembered" puts them on the map.
 
 ## The rules, and how they're kept
 
-**Ropes never move after the light goes out.** It's proved that the field being walked is the one
-that was verified, and that from the switch until the morning no handler changes it or starts
-another night. A night's strides, trips and high steps only ever grow, the light never comes back
-on, and nobody walks until the sweep is over. It's also proved that this is the only field that the
-scenery's painter is given. That its ropes land on the right pixels is only tested.
+Each rule says which part of it is proved, and which is only tested. Four gaps apply to them all:
 
-**Each unguarded crossing is exactly one trip.** It's proved that a walk has one trip for each rope
-that each ordinary stride crosses, and no others. Its strides join up, none is over 31 cm, and one
-is high only if it's among the four of a high step from the allowance. A crossing is proved to be
-what it sounds like: the stride has a point in common with the rope, any stride that passes through
-a rope is one, and a straight path has the same crossings wherever a foot lands along it. The
-morning's review is proved to have the same trips. The count on the page is only tested.
+- **No proof says what's on the screen.** The proofs say what the game works out, and what it asks to
+  have painted. The pixels, words and counts that you see are only tested. REVIEWS.md lists cases
+  where they're wrong.
+- **The controls and the clock are only tested.** That's what each key, button and touch does, and
+  how long things take in real time.
+- **Saving is only tested.** That's when stars and answers are saved, and that the stars saved are the
+  ones you earned. If what's saved can't be read, you begin again with no stars.
+- **No proof rules out a crash.** The proofs about painting and the page's handlers also rest on
+  Stet's model of a page, which is experimental.
 
-**Each stumble wakes somebody.** It's proved that each trip is a stumble, and gives one cue for the
-tent that its rope holds down. That tent is in the field, its sleeper is the one who speaks, and the
-morning's story names them. No other cue wakes anybody. That the page passes the cues on and shows
-the speech and the faces, and that the story names nobody else, are only tested.
+**Ropes never move after the light goes out.**
+
+- Proved: the field that you walk is the one that was verified, and the only one that's painted that
+  night. Nothing changes it, or starts another night, before the morning. You can't walk until the
+  sweep is over, the light never comes back on, and no stride, trip or high step is taken back.
+
+**Each unguarded crossing is exactly one trip.**
+
+- Proved: there's one trip for each rope that an ordinary stride crosses, and no others. The morning
+  works from those same trips.
+- Proved: a stride that passes through a rope crosses it, and one that doesn't touch it doesn't.
+  Landing on a rope as you go straight over it is still one crossing.
+- Proved: your strides join up, and none is over 31 cm. A stride is high only if it's one of the four
+  in a high step that you were allowed.
+
+**Each stumble wakes somebody.**
+
+- Proved: each trip is a stumble, and wakes the sleeper whose rope it is. Nothing else wakes anybody.
+  The complaint is that sleeper's, and the morning's story names them.
+- Only tested: that the story names nobody else.
 
 **Every campsite has a verified route within the allowed high steps.** This is checked each time a
-campsite is made: a search proposes a route, and that's walked by the player's own rules. It's
-proved that no campsite can exist unless such a walk got home without a trip, in strides that the
-arrow keys make, and that the player is allowed at least as many high steps. It's proved that home
-is within 22 cm of the walls of the camper's own tent, and that only the hedge and other tents block
-a stride. For a tent that's on the grass and up to 2 m long, it's proved that you feel it between
-18 and 27 cm from where its walls are drawn. That every seed yields a campsite, that its tents are on
-the grass and no longer than that, and that pressing keys follows its route, are tested on generated
-seeds.
+campsite is made, by walking a route under your own rules.
 
-**Nothing invisible during the preview can trip the player.** Only the field's ropes can trip
-anyone. A campsite is checked as it's made, and it's proved that none has a rope that's outside the
-16 m by 12.8 m picture or behind the camper. It's proved that the sweep passes every direction in
-front of the camper, and that each one is between the beam's two edges in the frame that passes it,
-however slow the frames are, and even if you've seen enough. Every rope is proved to be painted,
-after the tents and the hedge. Turning the edges into angles is a tested claim. That the page paints
-each frame, and that the ropes then show brightly, is tested by following the pixels through one
-sweep for each of the seven nights, and through a hurried one at three frame rates. That no rope
-lies under the camper's feet is checked by the generator, and only tested. It's also only tested
-that the whole field is on the screen, with no notice or tooltip over it.
+- Proved: no campsite is used unless that walk got home without a trip, in strides that the arrow
+  keys make. You're allowed at least as many high steps as it took.
+- Proved: only the hedge and other people's tents stop you, and you're home once you reach your own.
+  You reach a tent between 18 and 27 cm from its walls, if it's on the grass and up to 2 m long.
+- Only tested: that a campsite is always found, that its tents are on the grass and no longer than
+  that, and that pressing keys can follow its route.
 
-**Once you've seen enough, you can walk within a second.** It's proved that the dark comes within a
-second's worth of frames, if none of them is over 88 ms. With slower ones the rule above comes
-first. Whatever the frames, it's proved to come no later than it would have. That F and the button
-say so, that the page counts its frames in real time, and that the button is in view, are only
-tested. So is the timing of a night with no press.
+**Nothing invisible during the preview can trip the player.** Where the ropes lie is checked each time
+a campsite is made.
 
-**Saying so never changes the field, your high steps or what a walk earns.** It's proved that a
-press changes nothing but a note that you've seen enough, and only while the light is on. It's proved
-that no stride is taken and no high step is spent before the dark, and that stars are read from the
-walk alone. That the same keys then make the same walk and the same report is only tested.
+- Proved: only ropes can trip you, and each one is inside the picture and in front of you. The beam
+  passes over all that's in front of you, however slow the device, and even if you've seen enough.
+  It may light a spot for as little as one frame.
+- Proved: when the field's picture is made, every rope is drawn, after the tents and the hedge.
+- Only tested: that the ropes then show on the screen, in the beam, brightly enough to see. They don't
+  if the browser resets its graphics during the sweep (see REVIEWS.md).
+- Only tested: that the whole field is in view, and that no notice, tooltip or foot hides a rope.
 
-**In the dark you see only your feet.** It's proved that the scenery, the tents and the ropes are
-never painted between the light going out and the morning, whatever the camper is doing, and that
-each such frame is blacked out before the feet or a question go on. That the black is opaque, and
-that no other shape gives the field away, is only tested, by reading pixels during each thing that
-the camper can do on one field.
+**Once you've seen enough, you can walk within a second.**
 
-**The questions give nothing away.** It's proved that the sun comes up just when the questions are
-over, and that no answer is measured or put on the map before then. A question is painted in place
-of the feet, from just its line and your mark, and its line depends only on your starting spot. That
-the pixels and the words beside them show nothing else is only tested.
+- Proved: the dark comes within a second, as long as no frame takes over 88 ms. With slower frames it
+  can take longer, since showing every rope comes first. It never comes later than it would have.
+- Only tested: that the button is in view, and that a night with no press is timed as it always was.
 
-**Each answer is measured against the first thing on its line.** It's proved, in exact fractions,
-that no rope or wall has a point on a line before the place that's found, and that one is there
-unless it's the line's end. It's proved that each confirmed mark is measured on its own question's
-line, in the field that was shown, and is never changed. The lean and the miss are proved to be the
-averages to the nearest centimeter, and answers that are all within 20 cm to count as staying put.
-Turning the fraction into centimeters is tested against a slow model. Where a key or a press puts
-the mark, the rounding of an error, the other headlines and what the page shows are only tested.
+**Saying so never changes the field, your high steps or what a walk earns.**
 
-**Answering or skipping never changes a walk.** It's proved that nothing changes a walk, or its
-trips, once it has reached bed or been given up. Recording answers is proved to keep the last 50,
-and to leave the stars alone. When stars and answers are saved is only tested.
+- Proved: a press only records that you've seen enough, and only while the light is on. No stride is
+  taken and no high step is spent before the dark, and stars depend on the walk alone.
+- Only tested: that the same keys then make the same walk and the same report.
 
-**The morning tells the truth.** It's proved that a high step is called needless just if none of its
-strides crossed a rope, that stars follow the three conditions above, and that recording a night
-never loses one. A high step's tag is proved to be within 2 m, and to be worked out whenever a
-crossing is, given the distances walked. Those distances, choosing the nearest crossing, and near
-misses are tested against a slow model. Grouping trips into bursts is proved to keep their total.
-The morning's map, the rest of its wording, and that the stars you earned are the ones shown and
-saved, are only tested. Nobody has listened to the sound.
+**In the dark you see only your feet.**
 
-**Where the proofs stop.** It's proved that a camper who's standing sets off when they're steered
-and keeps no old tap, and that a stride that's due goes where it's steered. Turning keys and touches
-into that direction or into a high step, and the rest of the night's timing, are only tested. The
-proofs are about calls that return, so they don't rule out a panic. Those about handlers and
-painting rest on Stet's experimental model of a page, and say which functions are called, not what a
-pixel or a view shows. The game can be changed only by the six functions in tonight.stet. A seventh
-would need the same claim as they have, and the prover wouldn't notice if that were left out.
+- Proved: the grass, tents and ropes are never painted between the light going out and the morning.
+  Each of those frames is blacked out before your feet, or a question, are painted.
+- Only tested: that nothing shows through the black, and that no other shape gives the field away.
+
+**The questions give nothing away.**
+
+- Proved: the sun comes up just when the questions are over, and no answer is measured or put on the
+  map before then. A question is painted in place of your feet, from only its line and your mark. Its
+  line depends only on where you started.
+
+**Each answer is measured against the first thing on its line.**
+
+- Proved: the place that's found on a line is exactly its first rope or tent wall, or else its end.
+  A mark that you've confirmed never changes, and is measured on its own line, in that night's field.
+- Proved: the lean and the miss are the errors' averages, to the nearest centimeter. If every answer
+  is within 20 cm, things stayed put.
+- Only tested: working out the truth and the error, in centimeters, from the place that's found. So
+  are the other headlines.
+
+**Answering or skipping never changes a walk.**
+
+- Proved: nothing changes a walk once you've reached bed or given up. Recording answers keeps the
+  last 50, and leaves your stars alone.
+
+**The morning tells the truth.**
+
+- Proved: a high step is called needless just if none of its strides crossed a rope. Stars follow the
+  three conditions under "How to play", and a worse night never takes one away. Grouping trips into
+  bursts keeps their total.
+- Only tested: near misses, the distance walked, where each mark goes on the map, and how early or
+  late a high step was. That figure is only proved to be 2 m at most.
+
+**The camper goes where you steer.**
+
+- Proved: a camper who's standing sets off when steered, and no old tap gets in the way. Each stride
+  goes the way that it's steered, unless a tent or the hedge is there.
+
+Nobody has listened to the sound.
 
 ## The code
 
@@ -171,7 +189,9 @@ It's all in site/src.
 - rules/ has no vars or views. Start with walk.stet, campsite.stet and game.stet. The questions are
   in quiz.stet and answers.stet, and the algebra behind some proofs is in rules/lemmas/.
 - paint/ draws on the canvas, and stage.stet runs the frames.
-- tonight.stet has the game, and session.stet the rest of the page's state.
+- tonight.stet has the game, and session.stet the rest of the page's state. Only the six functions
+  in tonight.stet can change the game, and each claims that a night keeps its field. A seventh would
+  need the same claim, and the prover wouldn't notice if that were left out.
 - app.stet has the keys and the claims about every handler, and panels/ what's beside the field.
 
 The page uses Stet's look, icons, toasts, tooltips and shortcuts. The steering keys don't go through
