@@ -3,8 +3,8 @@
 import assert from "node:assert/strict";
 import test from "node:test";
 import {
-  captionHas, click, goToTheMorning, goToTheQuestions, monday, openInTheDark, openInTheLight, press,
-  starsEarned, wait, walk, withTab,
+  anyField, captionHas, click, dice, goToTheMorning, goToTheQuestions, monday, open, openInTheDark,
+  openInTheLight, press, starsEarned, wait, walk, withTab,
 } from "./support/playing.mjs";
 
 const picture = (tab) => tab.run(() => probe.picture());
@@ -63,3 +63,78 @@ for (const [name, goThere] of Object.entries(scenes)) {
     assert.equal(await picture(tab), before);
   }));
 }
+
+// Either canvas can go without the other, and for any number of frames. A hidden tab has none.
+function anyReset(below, start) {
+  return [["shown"], ["kept"], ["shown", "kept"], ["kept", "shown"]][below(4)].flatMap((which) => [
+    { frame: start, step: "lose", which },
+    { frame: start + [0, 1, 2, 20][below(4)], step: "restore", which },
+  ]);
+}
+
+// Plays `frames` frames, with each event before the frame that it names, and returns their pictures.
+function film(tab, frames, milliseconds, events) {
+  return tab.run(async (frames, milliseconds, events) => {
+    const pictures = [];
+    for (let n = 0; n < frames; n++) {
+      for (const { step, which } of events.filter((it) => it.frame === n)) probe[step](which);
+      await probe.frame(milliseconds);
+      pictures.push(probe.picture());
+    }
+    return pictures;
+  }, frames, milliseconds, events);
+}
+
+test("whenever the resets come, the sweep shows all that it would have", withTab(async (tab) => {
+  const below = dice(1);
+  for (let round = 0; round < 12; round++) {
+    // The first two are left to flicker out, and the rest are hurried.
+    const [field, isHurried] = [anyField(below), round >= 2];
+    const frames = isHurried ? 12 : 85, first = below(frames - 2);
+    const resets = [...anyReset(below, first), ...anyReset(below, first + 20 + below(4))];
+    const films = [];
+    for (const events of [[], resets]) {
+      await openInTheLight(tab, field);
+      if (isHurried) await press(tab, "KeyF");
+      films.push(await film(tab, events.length ? frames + 45 : frames, 100, events));
+      assert.ok(await captionHas(tab, "Walk home"));
+    }
+
+    const unseen = [...films[0].keys()].filter((n) => !films[1].includes(films[0][n]));
+    assert.deepEqual({ field, resets, unseen }, { field, resets, unseen: [] });
+  }
+}));
+
+test("after any reset, every screen is as it would have been", withTab(async (tab) => {
+  const way = {
+    "the first screen": () => open(tab, monday),
+    "a stumble": () => openInTheDark(tab, monday).then(() => walk(tab, "17E")).then(async () => {
+      await press(tab, "ArrowRight");
+      await wait(tab, 0.5);
+    }),
+    "a mark": () => goToTheQuestions(tab).then(() => press(tab, "ArrowRight")),
+    "the replay": async () => {
+      for (const key of ["Enter", "Escape"]) await press(tab, key);
+      await wait(tab, 1.5);
+    },
+    "the map": () => wait(tab, 5),
+    "the route": () => click(tab, "Show a clean route"),
+    "the answers": () => click(tab, "Show what I remembered"),
+  };
+
+  // No time passes in these frames, so even a moving picture has to come back the same.
+  const below = dice(2), expected = {};
+  for (const resets of [0, 4]) {
+    for (const [screen, goThere] of Object.entries(way)) {
+      await goThere();
+      const [arrived] = await film(tab, 1, 0, []);
+      expected[screen] ??= arrived;
+      assert.equal(arrived, expected[screen], screen);
+      for (let n = 0; n < resets; n++) {
+        const events = anyReset(below, 0);
+        const pictures = await film(tab, Math.max(...events.map((it) => it.frame)) + 1, 0, events);
+        assert.equal(pictures.at(-1), arrived, `${screen}, after ${JSON.stringify(events)}`);
+      }
+    }
+  }
+}));

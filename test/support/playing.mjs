@@ -95,3 +95,16 @@ export async function goToTheMorning(tab) {
 export function starsEarned(tab) {
   return tab.run(() => document.querySelector(".verdict .stars").ariaLabel);
 }
+
+// Returns a function that draws a whole number below its argument, the same ones on every run.
+export function dice(seed) {
+  return (limit) => {
+    seed = (Math.imul(seed, 1664525) + 1013904223) >>> 0;
+    return Math.floor(seed / 2 ** 32 * limit);
+  };
+}
+
+export function anyField(below) {
+  const nights = ["monday", "tuesday", "wednesday", "thursday", "friday", "saturday", "sunday"];
+  return `/?night=${nights[below(7)]}&pitch=${below(1_000_000)}`;
+}
