@@ -5,7 +5,7 @@ ropes. It's a web page that draws on a 2D canvas, written in Stet. Stet's pages 
 this one has been tried only in Chromium.
 
     stet run --watch    # serves it at http://127.0.0.1:8080, and needs Node 22.15 or later
-    stet test           # the page tests need Chromium
+    stet test --scripts # the page tests and the scripts in test/ need Chromium
     stet prove
 
 ## How to play
@@ -45,6 +45,8 @@ changes your stars. "Show what I remembered" puts them on the map.
   out with no flicker. It can't just go out, since a rope that it hadn't shown could then trip you.
 - For the same reason, no frame swings the beam past anything without lighting it. So on a device
   that draws under 12 frames a second, the wait can be over a second. It's then 11 frames at most.
+- If the browser resets its graphics, whatever was on show comes back. While the picture is gone the
+  light waits, even if you've seen enough, and the rest of the game doesn't.
 - F and "I've seen enough" count only while the beam is sweeping or flickering, and only once. An F
   that's held from before then doesn't count. The button goes when the light does, and no other takes
   its place.
@@ -125,14 +127,17 @@ a campsite is made.
   passes over all that's in front of you, however slow the device, and even if you've seen enough.
   It may light a spot for as little as one frame.
 - Proved: when the field's picture is made, every rope is drawn, after the tents and the hedge.
-- Only tested: that the ropes then show on the screen, in the beam, brightly enough to see. They don't
-  if the browser resets its graphics during the sweep (see REVIEWS.md).
+- Proved: no time passes for the beam while the page knows that the browser has taken its picture.
+- Only tested: that the ropes then show on the screen, in the beam, brightly enough to see. So are
+  noticing a reset of the graphics, and painting everything again. The browser can take a frame or so
+  to tell the page, which the beam's width makes up for, as long as it's no more than two.
 - Only tested: that the whole field is in view, and that no notice, tooltip or foot hides a rope.
 
 **Once you've seen enough, you can walk within a second.**
 
 - Proved: the dark comes within a second, as long as no frame takes over 88 ms. With slower frames it
-  can take longer, since showing every rope comes first. It never comes later than it would have.
+  can take longer, since showing every rope comes first. For the same reason, time in which the
+  picture is gone doesn't count. It never comes later than it would have.
 - Only tested: that the button is in view, and that a night with no press is timed as it always was.
 
 **Saying so never changes the field, your high steps or what a walk earns.**
@@ -184,7 +189,8 @@ Nobody has listened to the sound.
 
 ## The code
 
-It's all in site/src.
+It's all in site/src. The scripts in test/ drive the built page in Chromium, for what Stet's test tabs
+can't do.
 
 - rules/ has no vars or views. Start with walk.stet, campsite.stet and game.stet. The questions are
   in quiz.stet and answers.stet, and the algebra behind some proofs is in rules/lemmas/.

@@ -26,6 +26,13 @@ claim never uses Game.new except [tonight.begin]
 // Time passes only in the loop that paints each frame.
 claim never uses tonight.advance except [stage.animate]
 
+// While the light is on, none passes if the picture is gone.
+claim before tonight.advance(_, _) {
+  if tonight.game is some(game) and game.phase is :sweeping | :flickering {
+    not stage.is_picture_gone
+  }
+}
+
 // Once a game has begun, the only field that's ever painted is its own, and never in the dark.
 claim before Scenery.draw(_, _, layout, _) {
   if tonight.game is some(game) { game.is_on_show() and identical(layout, game.walk.layout) }

@@ -29,14 +29,44 @@ live still_picture: Overlay? = if tonight.game is some(game) and game.phase == :
   none
 }
 
+// When the browser resets its graphics, it takes each canvas away for a while and gives it back
+// empty. The picture is gone from then until it's painted again.
+pub var is_picture_gone = false
+
+// Some browsers have no way to ask, and the call then fails.
+fn is_lost(pen: Pen) -> Bool {
+  pen.is_context_lost() catch _ { false }
+}
+
 fn animate(canvas: HTMLCanvasElement) {
   pen = canvas.get_context("2d") else return
-  var scenery = Scenery(), last_frame = (await Window.next_frame()).round()
+  var scenery = Scenery() else return
+  pens = [pen, scenery.pen]
+
+  // A reset can be over between two frames, as it is in a hidden tab.
+  for each_pen in pens {
+    each_pen.canvas.on_contextrestored(_ => @is_picture_gone = true)
+  }
+
+  var last_frame = (await Window.next_frame()).round()
   var drawn: Overlay? = none
   loop {
     now = (await Window.next_frame()).round()
-    session.advance((now - last_frame).to_int_clamped(0, longest_frame))
+    elapsed = (now - last_frame).to_int_clamped(0, longest_frame)
     last_frame = now
+    can_paint = not pens.any(is_lost)
+    if not can_paint { @is_picture_gone = true }
+
+    // The beam waits until it's been painted again where it stopped, so it passes nothing unseen.
+    is_lit = tonight.game?.phase is some(:sweeping | :flickering)
+    if not (is_lit and @is_picture_gone) { session.advance(elapsed) }
+    if not can_paint { continue }
+    if @is_picture_gone {
+      scenery.forget()
+      drawn = none
+      @is_picture_gone = false
+    }
+
     if @still_picture is none or @still_picture != drawn { draw(pen, edit scenery, now) }
     drawn = @still_picture
   }

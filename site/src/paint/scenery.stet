@@ -8,31 +8,35 @@ import ./tents { draw_ropes, draw_tent, draw_tent_shadow }
 
 pub type Light = torch | sun
 
-data Painting { layout: Layout, light: Light, canvas: HTMLCanvasElement }
+data Painting { layout: Layout, light: Light }
 
-pub type Scenery { latest: Painting? = none }
+// `pen` draws on the canvas that holds the latest painting, which is off the page.
+pub type Scenery { pub readonly pen: Pen, latest: Painting? = none }
 
-pub fn Scenery.new() -> Scenery { Scenery {} }
-
-pub fn Scenery.draw(edit self, pen: Pen, layout: Layout, light: Light) {
-  // The painting that's kept is never one of some other field.
-  claim if @latest is some(painting) { painting.layout == layout and painting.light == light }
-
-  is_current = @latest is some(painting) and painting.light == light and painting.layout == layout
-  if not is_current { @latest = paint(layout, light) }
-  if @latest is some(painting) { pen.draw_image(painting.canvas, 0, 0) }
-}
-
-fn paint(layout: Layout, light: Light) -> Painting? {
-  // Every rope is painted, and no tent or bush goes on after it.
-  claim if result is not none { draw_ropes called }
-  claim before draw_ropes(_, ropes) { ropes == layout.ropes }
-  claim after draw_ropes returned _ { draw_tent never called and draw_hedge never called }
-
+pub fn Scenery.new() -> Scenery? {
   canvas = try document.create_element("canvas").as<HTMLCanvasElement>()
   canvas.width = field_width
   canvas.height = field_height
-  pen = try canvas.get_context("2d")
+  Scenery { pen: try canvas.get_context("2d") }
+}
+
+pub fn Scenery.draw(edit self, pen: Pen, layout: Layout, light: Light) {
+  // The painting that's kept is never one of some other field.
+  claim @latest is some(painting) and painting.layout == layout and painting.light == light
+
+  is_current = @latest is some(painting) and painting.light == light and painting.layout == layout
+  if not is_current { @latest = paint(@pen, layout, light) }
+  pen.draw_image(@pen.canvas, 0, 0)
+}
+
+pub fn Scenery.forget(edit self) { @latest = none }
+
+fn paint(pen: Pen, layout: Layout, light: Light) -> Painting {
+  // Every rope is painted, and no tent or bush goes on after it.
+  claim draw_ropes called
+  claim before draw_ropes(_, ropes) { ropes == layout.ropes }
+  claim after draw_ropes returned _ { draw_tent never called and draw_hedge never called }
+
   draw_grass(pen, layout.start)
   draw_shadows(pen, layout, light)
   draw_hedge(pen, layout.start)
@@ -44,7 +48,7 @@ fn paint(layout: Layout, light: Light) -> Painting? {
 
   // The ropes go on last, so that no tent, bush or shadow can ever hide one.
   draw_ropes(pen, layout.ropes)
-  Painting { layout, light, canvas }
+  Painting { layout, light }
 }
 
 fn draw_shadows(pen: Pen, layout: Layout, light: Light) {
