@@ -103,7 +103,7 @@ pub fn is_black(color: TestColor) -> Bool { (color.r, color.g, color.b) == (6, 8
 // crosses that line at x = 652.8, in the 18th stride, and Wanjiru's at x = 692.2, in the 20th.
 pub const monday = "/?night=monday&pitch=3"
 
-// On this one the camper starts at (120, 841), and the truths are 341.6, 409.7 and 143.2 cm.
+// On this one the camper starts at (120, 841), and the truths are 341.6, 409.7 and 140.2 cm.
 pub const saturday = "/?night=saturday&pitch=77"
 
 pub fn open_at_the_questions(address: Str) -> BrowserTab {

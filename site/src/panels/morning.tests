@@ -107,10 +107,31 @@ test "marks that all fall short mean that things crept closer" {
   answer(tab, [260, 330, 100])
   expect memory(tab) == [
     "Things crept closer",
-    "You were 68 cm off on average, and leaned 68 cm closer.",
-    "Line by line: 82 cm closer, 80 cm closer, 43 cm closer.",
+    "You were 67 cm off on average, and leaned 67 cm closer.",
+    "Line by line: 82 cm closer, 80 cm closer, 40 cm closer.",
   ]
   expect dots(tab) == ["0.30", "0.30", "0.40"] and stars_shown(tab) == "0 of 3 stars"
+}
+
+test "a mark that's right on a peg is spot on" {
+  set_time_limit(120s)
+  tab = open_at_the_questions("/?night=tuesday&pitch=505873")
+  answer(tab, [480])
+  tab.press("escape")
+  expect memory(tab) == [
+    "Things stayed put",
+    "You were 4 cm off on average, and leaned 4 cm closer.",
+    "Line by line: spot on.",
+  ]
+}
+
+test "the edge of a peg counts, and the grass beside it doesn't" {
+  set_time_limit(120s)
+  (seed, marks, second) = each((896, [620, 530], "spot on"), (2424, [630, 580], "201 cm closer"))
+  tab = open_at_the_questions("/?night=monday&pitch={seed}")
+  answer(tab, marks)
+  tab.press("escape")
+  expect tab.texts(css("#errors")) == ["Line by line: spot on, {second}."]
 }
 
 test "good marks mean that things stayed put, wherever the camper walked" {
@@ -121,7 +142,7 @@ test "good marks mean that things stayed put, wherever the camper walked" {
   answer(tab, [340, 410, 140])
   expect memory(tab) == [
     "Things stayed put",
-    "You were 2 cm off on average, and leaned 2 cm closer.",
+    "You were 1 cm off on average, and leaned 1 cm closer.",
     "Line by line: spot on, spot on, spot on.",
   ]
 }
@@ -152,7 +173,7 @@ test "an error of over 10 m stays on the gauge, and is kept in full" {
   answer(tab, [140])
   expect memory(tab) == [
     "Things slipped away",
-    "You were 342 cm off on average, and leaned 338 cm further.",
+    "You were 341 cm off on average, and leaned 339 cm further.",
     "Line by line: spot on, 1020 cm further, spot on.",
   ]
   expect dots(tab) == ["0.50", "1.00", "0.50"]
@@ -160,9 +181,9 @@ test "an error of over 10 m stays on the gauge, and is kept in full" {
   tab.press("f")
   wait_for_the_dark(tab)
   sleep_until_morning(tab)
-  expect tab.stored(:local, "logbook") == `{"best":{},"errors":[2,-1020,3]}`
+  expect tab.stored(:local, "logbook") == `{"best":{},"errors":[2,-1020,0]}`
   expect tab.texts(css("#habit"))
-    == ["Your last 3 answers were 342 cm off on average, and leaned 338 cm further."]
+    == ["Your last 3 answers were 341 cm off on average, and leaned 339 cm further."]
 }
 
 test "an old logbook keeps its stars, and the habit begins afresh with the answers" {
@@ -183,17 +204,17 @@ test "an old logbook keeps its stars, and the habit begins afresh with the answe
   }
 
   expect habits[0] == []
-  expect habits[1] == ["Your last 6 answers were 35 cm off on average, and leaned 35 cm closer."]
+  expect habits[1] == ["Your last 6 answers were 34 cm off on average, and leaned 34 cm closer."]
 }
 
 test "a habit whose errors cancel leans neither way" {
   set_time_limit(120s)
   tab = open_at_the_questions(saturday)
-  tab.store(:local, "logbook", `{"best":{},"errors":[-82,-80,-43]}`)
+  tab.store(:local, "logbook", `{"best":{},"errors":[-82,-80,-40]}`)
   answer(tab, [260, 330, 100])
   expect tab.texts(css(".memory p, #habit")) == [
-    "You were 68 cm off on average, and leaned 68 cm closer.",
-    "Your last 6 answers were 68 cm off on average, and leaned neither way.",
+    "You were 67 cm off on average, and leaned 67 cm closer.",
+    "Your last 6 answers were 67 cm off on average, and leaned neither way.",
   ]
 }
 
@@ -203,5 +224,5 @@ test "two tabs that are asked at the same time both keep their answers" {
   answer(one, [260, 330])
   answer(other, [340, 410, 140])
   answer(one, [100])
-  expect other.stored(:local, "logbook") == `{"best":{},"errors":[2,0,3,82,80,43]}`
+  expect other.stored(:local, "logbook") == `{"best":{},"errors":[2,0,0,82,80,40]}`
 }

@@ -6,16 +6,22 @@ const saturday = pitch(:saturday, 77).solution.layout
 
 fn errors_of(marks: [F64]) -> List<Error> { measure(saturday, marks).map(it => it.error()) }
 
-test "on Saturday's field the lines first touch Yuki's tent, and two ropes of Old Ned's" {
+test "on Saturday's field the lines first touch Yuki's tent, and a rope and a peg of Old Ned's" {
   expect measure(saturday, [0.0, 0.0, 0.0]).map(it => it.truth.to_fixed(1))
-    == ["341.6", "409.7", "143.2"]
+    == ["341.6", "409.7", "140.2"]
+}
+
+test "a peg is on a line that passes 9 cm from its middle, and not on one that passes 10 cm" {
+  (night, seed, question, truth) =
+    each((Night.tuesday, 505873, 0, 484), (Night.monday, 896, 1, 526), (Night.monday, 2424, 1, 781))
+  expect measure(pitch(night, seed).solution.layout, [0.0, 0.0])[question].error() == truth
 }
 
 test "an error is the truth less the mark, to the nearest centimeter" {
-  expect errors_of([260.0, 330.0, 100.0]) == [82, 80, 43]
-  expect errors_of([340.0, 410.0, 140.0]) == [2, 0, 3]
+  expect errors_of([260.0, 330.0, 100.0]) == [82, 80, 40]
+  expect errors_of([340.0, 410.0, 140.0]) == [2, 0, 0]
   expect errors_of([240.0, 510.0]) == [102, -100]
-  expect errors_of([340.0, 1430.0, 140.0]) == [2, -1020, 3]
+  expect errors_of([340.0, 1430.0, 140.0]) == [2, -1020, 0]
   expect errors_of([]) == []
 
   // Rounding each of them first would give 410 - 389.
