@@ -54,6 +54,18 @@ fn room_at(distance: F64, line: Segment, layout: Layout) -> F64 {
   room
 }
 
+// How far along the line it comes to its first peg, or else its length. A peg is 18 cm across.
+fn distance_to_a_peg(line: Segment, layout: Layout) -> F64 {
+  var distance = line.length()
+  for peg in layout.ropes.map(rope => rope.line.to) {
+    room = distance_from(F64(peg.x), F64(peg.y), line.from, line.to)
+    if room > 9.000_000_1 { continue }
+    distance = min(distance, (line.from.distance_to(peg).pow(2.0) - room * room).sqrt())
+  }
+
+  distance
+}
+
 // This slow model feels its way out along each line, never further than there's room for.
 test "on any campsite, there's nothing on a line before its truth, and something there" (
   night: Night,
@@ -68,6 +80,6 @@ test "on any campsite, there's nothing on a line before its truth, and something
       felt += room
     }
 
-    expect (min(felt, answer.line.length()) - answer.truth).abs() < 0.1
+    expect (min(felt, distance_to_a_peg(answer.line, layout)) - answer.truth).abs() < 0.1
   }
 }

@@ -91,6 +91,19 @@ pub fn Segment.first_touch(self, other: Segment) -> Fraction? {
   Fraction { part: before.abs(), whole: (before - after).abs() }
 }
 
+// This segment's nearest place to a point, if that's no further from the point than `radius`.
+pub fn Segment.pass_within(self, radius: Int, point: Point) -> Fraction? {
+  require @from != @to
+
+  whole = @reach_of(@to)
+  part = @reach_of(point).clamp(0, whole)
+
+  // Both of these are distances times the segment's length, whose square is `whole`.
+  (aside, beyond) = (@side_of(point), @reach_of(point) - part)
+  if aside * aside + beyond * beyond > radius * radius * whole { return none }
+  Fraction { part, whole }
+}
+
 pub fn Segment.closest_to(self, point: Point) -> Point {
   run = @to.minus(@from)
   if run.dot(run) == 0 { return @from }
@@ -235,4 +248,31 @@ pub proof fn no_touch_is_missed(
   lies_between(first, second, 0, along_thing, whole)
   lies_between(before, after, 0, along_line, whole)
   overlap_begins_no_later(one, another, end, along_thing, along_line, whole)
+}
+
+// The square of the distance from a place on a line to a point, times the square of its `whole`.
+spec fn squared_gap(line: Segment, place: Fraction, point: Point) -> Int {
+  east = (line.from.x - point.x) * place.whole + (line.to.x - line.from.x) * place.part
+  south = (line.from.y - point.y) * place.whole + (line.to.y - line.from.y) * place.part
+  east * east + south * south
+}
+
+// A pass is within the radius, and no other place on the line is nearer. If there's no pass, then
+// no place on the line is within the radius.
+pub proof fn a_pass_is_the_nearest_place(
+  line: Segment,
+  radius: Int,
+  point: Point,
+  other: Fraction,
+) {
+  require line.from != line.to
+
+  spec other_gap = squared_gap(line, other, point)
+  claim if line.pass_within(radius, point) is some(place) {
+    gap = squared_gap(line, place, point)
+    gap <= radius * radius * place.whole * place.whole
+      and gap * other.whole * other.whole <= other_gap * place.whole * place.whole
+  } else {
+    other_gap > radius * radius * other.whole * other.whole
+  }
 }

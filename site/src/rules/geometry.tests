@@ -71,3 +71,18 @@ test "a line touches what it crosses, grazes or runs along, and nothing beside o
     expect line(0, 0, 100, 0).first_touch(thing).map(it => 100 * it.part / it.whole) == distance
   }
 }
+
+test "a line passes what's within the radius of it, even off its ends, and nothing further" {
+  (x, y, distance) = each<(Int, Int, Int?)>(
+    (40, 0, some(40)),
+    (40, 9, some(40)),
+    (40, -9, some(40)),
+    (40, 10, none),
+    (-9, 0, some(0)),
+    (-7, 7, none),
+    (106, 6, some(100)),
+    (110, 0, none),
+  )
+  place = line(0, 0, 100, 0).pass_within(9, Point { x, y })
+  expect place.map(it => 100 * it.part / it.whole) == distance
+}

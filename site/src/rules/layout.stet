@@ -94,19 +94,25 @@ pub fn Layout.obstacle_at(self, point: Point) -> Obstacle? {
   none
 }
 
-// Where a line first touches a rope or any tent's wall, or else its end.
+// Where a line first comes to a rope, a peg or any tent's wall, or else its end.
 pub fn Layout.first_thing_on(self, line: Segment) -> Fraction {
   require line.from != line.to
 
   // Nothing comes before it.
   claim every rope in @ropes { is_clear_until(result, line, rope.line) }
+  claim every rope in @ropes {
+    not (peg_place(line, rope) is some(place) and place.is_before(result))
+  }
+
   claim every tent in @tents {
     every wall in tent.walls() { is_clear_until(result, line, wall) }
   }
 
   // Something is there, unless it's the end.
   claim result.part == result.whole
-    or any rope in @ropes { line.first_touch(rope.line) == result }
+    or any rope in @ropes {
+      line.first_touch(rope.line) == result or peg_place(line, rope) == result
+    }
     or any tent in @tents {
       any wall in tent.walls() { line.first_touch(wall) == result }
     }
@@ -125,6 +131,9 @@ pub fn Layout.first_thing_on(self, line: Segment) -> Fraction {
 
   first
 }
+
+// A peg is on a line that comes within 9 cm of its middle, whether or not that crosses its rope.
+spec fn peg_place(line: Segment, rope: Rope) -> Fraction? { line.pass_within(9, rope.line.to) }
 
 spec fn is_clear_until(place: Fraction, line: Segment, thing: Segment) -> Bool {
   not (line.first_touch(thing) is some(touch)
