@@ -29,9 +29,17 @@ field. "Dare a friend" copies a link to the one that you just walked.
 ## How your memory is measured
 
 The lines run from your starting spot to the grass's north-east corner, due east to the hedge, and
-to the south-east corner. The *truth* is how far a line runs before it first touches a rope or any
-tent's wall, or else its whole length. An answer's *error* is the truth less your mark's distance, to
-the nearest centimeter. It's spot on up to 20 cm either way, and otherwise closer or further.
+to the south-east corner. The *truth* is how far a line runs before it comes to its first rope, peg
+or tent's wall, or else its whole length.
+
+A peg counts as it's drawn. It's on a line if its middle is 9 cm or less from it, whether or not the
+line also crosses its rope, and its place is the line's nearest point to that middle. A rope or a wall
+has to touch the line. Anything that the line passes further from doesn't count, however near, so a
+mark on a peg that's 10 cm to one side is measured against whatever is really first on the line. A peg
+trips nobody.
+
+An answer's *error* is the truth less your mark's distance, to the nearest centimeter. It's spot on up
+to 20 cm either way, and otherwise closer or further.
 
 The *lean* is the average error, and the *miss* is the average size of the errors. Things crept
 closer or slipped away if the lean is over 20 cm. Otherwise they wandered both ways if the miss is
@@ -160,8 +168,9 @@ a campsite is made.
 
 **Each answer is measured against the first thing on its line.**
 
-- Proved: the place that's found on a line is exactly its first rope or tent wall, or else its end.
-  A mark that you've confirmed never changes, and is measured on its own line, in that night's field.
+- Proved: the place that's found on a line is exactly its first rope, peg or tent wall, or else its
+  end. A mark that you've confirmed never changes, and is measured on its own line, in that night's
+  field.
 - Proved: the lean and the miss are the errors' averages, to the nearest centimeter. If every answer
   is within 20 cm, things stayed put.
 - Only tested: working out the truth and the error, in centimeters, from the place that's found. So

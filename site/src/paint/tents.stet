@@ -1,7 +1,7 @@
 // Tents and ropes, as they look from above.
 import browser
 import ../rules/geometry { Point, Segment }
-import ../rules/layout { Rope, Tent }
+import ../rules/layout { Rope, Tent, peg_radius }
 import ./pen { Pen, disc, polygon, polyline, rule }
 
 // Only the camper's own tent is yellow.
@@ -85,7 +85,7 @@ pub fn draw_ropes(pen: Pen, ropes: [Rope]) {
   for rope in ropes { rule(pen, rope.line, 12.0, "rgb(25 45 25 / 0.4)") }
   for rope in ropes {
     rule(pen, rope.line, 7.0, "#fffbea")
-    disc(pen, rope.line.to, 9.0, "#33271c")
+    disc(pen, rope.line.to, F64(peg_radius), "#33271c")
     disc(pen, rope.line.to, 6.0, "#fffbea")
   }
 }

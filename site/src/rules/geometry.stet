@@ -92,15 +92,15 @@ pub fn Segment.first_touch(self, other: Segment) -> Fraction? {
 }
 
 // This segment's nearest place to a point, if that's no further from the point than `radius`.
-pub fn Segment.pass_within(self, radius: Int, point: Point) -> Fraction? {
+pub fn Segment.pass_within(self, radius: u8, point: Point) -> Fraction? {
   require @from != @to
 
   whole = @reach_of(@to)
   part = @reach_of(point).clamp(0, whole)
 
   // Both of these are distances times the segment's length, whose square is `whole`.
-  (aside, beyond) = (@side_of(point), @reach_of(point) - part)
-  if aside * aside + beyond * beyond > radius * radius * whole { return none }
+  (aside, beyond) = (i128(@side_of(point)), i128(@reach_of(point) - part))
+  if aside * aside + beyond * beyond > whole * radius * radius { return none }
   Fraction { part, whole }
 }
 
@@ -257,22 +257,27 @@ spec fn squared_gap(line: Segment, place: Fraction, point: Point) -> Int {
   east * east + south * south
 }
 
+spec fn is_within(radius: u8, line: Segment, place: Fraction, point: Point) -> Bool {
+  squared_gap(line, place, point) <= radius * radius * place.whole * place.whole
+}
+
+spec fn is_no_further(line: Segment, place: Fraction, other: Fraction, point: Point) -> Bool {
+  squared_gap(line, place, point) * other.whole * other.whole
+    <= squared_gap(line, other, point) * place.whole * place.whole
+}
+
 // A pass is within the radius, and no other place on the line is nearer. If there's no pass, then
 // no place on the line is within the radius.
-pub proof fn a_pass_is_the_nearest_place(
-  line: Segment,
-  radius: Int,
-  point: Point,
-  other: Fraction,
-) {
+pub proof fn a_pass_is_the_nearest_place(line: Segment, radius: u8, point: Point, other: Fraction) {
   require line.from != line.to
-
-  spec other_gap = squared_gap(line, other, point)
   claim if line.pass_within(radius, point) is some(place) {
-    gap = squared_gap(line, place, point)
-    gap <= radius * radius * place.whole * place.whole
-      and gap * other.whole * other.whole <= other_gap * place.whole * place.whole
+    is_within(radius, line, place, point) and is_no_further(line, place, other, point)
   } else {
-    other_gap > radius * radius * other.whole * other.whole
+    not is_within(radius, line, other, point)
   }
+
+  end = line.reach_of(line.to)
+  nearest = Fraction { part: line.reach_of(point).clamp(0, end), whole: end }
+  a_pass_is_clamped(line, radius, point, nearest)
+  the_clamped_place_is_nearest(line, radius, point, nearest, other)
 }

@@ -26,7 +26,11 @@ pub data Tent {
   sleeper: Text,
 }
 
-// `tent` is the position, in its layout, of the tent that the rope holds down.
+// A peg is drawn this far round its middle. It counts in the questions, but trips nobody.
+pub const peg_radius = 9
+
+// The line runs from the tent to the middle of its peg. `tent` is the position, in its layout, of
+// the tent that the rope holds down.
 pub data Rope { line: Segment, tent: Int }
 
 // The first tent is the camper's own.
@@ -100,10 +104,7 @@ pub fn Layout.first_thing_on(self, line: Segment) -> Fraction {
 
   // Nothing comes before it.
   claim every rope in @ropes { is_clear_until(result, line, rope.line) }
-  claim every rope in @ropes {
-    not (peg_place(line, rope) is some(place) and place.is_before(result))
-  }
-
+  claim every rope in @ropes { not is_peg_before(result, line, rope) }
   claim every tent in @tents {
     every wall in tent.walls() { is_clear_until(result, line, wall) }
   }
@@ -125,6 +126,12 @@ pub fn Layout.first_thing_on(self, line: Segment) -> Fraction {
     if line.first_touch(thing) is some(touch) and touch.is_before(first) { first = touch }
   }
 
+  for rope in @ropes {
+    if line.pass_within(peg_radius, rope.line.to) is some(peg) and peg.is_before(first) {
+      first = peg
+    }
+  }
+
   prove every tent in @tents {
     every wall in tent.walls() { things.has(wall) }
   }
@@ -134,6 +141,10 @@ pub fn Layout.first_thing_on(self, line: Segment) -> Fraction {
 
 // A peg is on a line that comes within 9 cm of its middle, whether or not that crosses its rope.
 spec fn peg_place(line: Segment, rope: Rope) -> Fraction? { line.pass_within(9, rope.line.to) }
+
+spec fn is_peg_before(place: Fraction, line: Segment, rope: Rope) -> Bool {
+  peg_place(line, rope) is some(peg) and peg.part * place.whole < place.part * peg.whole
+}
 
 spec fn is_clear_until(place: Fraction, line: Segment, thing: Segment) -> Bool {
   not (line.first_touch(thing) is some(touch)

@@ -34,3 +34,138 @@ proof fn overlap_begins_no_later(a: Int, b: Int, end: Int, weight: Int, along: I
   require a * (whole - weight) + b * weight == end * along
   claim min(a, b) <= end and max(a, b) >= 0 and max(min(a, b), 0) * whole <= along * end
 }
+
+spec fn is_clamped(line: Segment, point: Point, place: Fraction) -> Bool {
+  place.whole == line.reach_of(line.to) and place.part == line.reach_of(point).clamp(0, place.whole)
+}
+
+spec fn is_near(radius: u8, place: Fraction, reach: Int, aside: Int) -> Bool {
+  opaque
+
+  aside * aside + (reach - place.part) * (reach - place.part) <= radius * radius * place.whole
+}
+
+proof fn a_pass_is_clamped(line: Segment, radius: u8, point: Point, nearest: Fraction) {
+  require line.from != line.to, is_clamped(line, point, nearest)
+  claim line.pass_within(radius, point)
+    == if is_near(radius, nearest, line.reach_of(point), line.side_of(point)) {
+      some(nearest)
+    } else {
+      none
+    }
+}
+
+proof fn the_clamped_place_is_nearest(
+  line: Segment,
+  radius: u8,
+  point: Point,
+  nearest: Fraction,
+  other: Fraction,
+) {
+  require is_clamped(line, point, nearest)
+  claim is_no_further(line, nearest, other, point)
+  claim if is_near(radius, nearest, line.reach_of(point), line.side_of(point)) {
+    is_within(radius, line, nearest, point)
+  } else {
+    not is_within(radius, line, other, point)
+  }
+
+  gap_has_two_parts(line, nearest.whole, nearest, point)
+  gap_has_two_parts(line, nearest.whole, other, point)
+  (gap, other_gap) = (squared_gap(line, nearest, point), squared_gap(line, other, point))
+  gaps_compare(nearest, gap, other, other_gap, line.reach_of(point), line.side_of(point), radius)
+}
+
+spec fn two_parts(end: Int, place: Fraction, reach: Int, aside: Int) -> Int {
+  opaque
+
+  (across, along) = (place.whole * aside, end * place.part - place.whole * reach)
+  across * across + along * along
+}
+
+// This is Pythagoras's theorem, with one side across the line and the other along it.
+proof fn gap_has_two_parts(line: Segment, end: Int, place: Fraction, point: Point) {
+  require end == line.reach_of(line.to)
+  claim end * squared_gap(line, place, point)
+    == two_parts(end, place, line.reach_of(point), line.side_of(point))
+
+  (across, along) =
+    (place.whole * line.side_of(point), end * place.part - place.whole * line.reach_of(point))
+  (x, y) = (line.to.x - line.from.x, line.to.y - line.from.y)
+  east = (line.from.x - point.x) * place.whole + x * place.part
+  south = (line.from.y - point.y) * place.whole + y * place.part
+  prove across == y * east - x * south
+  prove along == x * east + y * south
+  turning_keeps_lengths(x, y, east, south, across, along)
+}
+
+proof fn turning_keeps_lengths(x: Int, y: Int, east: Int, south: Int, across: Int, along: Int) {
+  require across == y * east - x * south, along == x * east + y * south
+  claim (x * x + y * y) * (east * east + south * south) == across * across + along * along
+}
+
+// Of the numbers from 0 to `end`, none is nearer to `reach` than the one that it's clamped to.
+proof fn clamping_is_nearest(end: Int, reach: Int, part: Int, whole: Int) {
+  require end > 0, whole > 0, 0 <= part <= whole
+
+  spec least = whole * (reach - reach.clamp(0, end))
+  spec other = end * part - whole * reach
+  claim least * least <= other * other
+
+  prove least.abs() <= other.abs()
+  squares_keep_order(least, other)
+}
+
+proof fn squares_keep_order(a: Int, b: Int) {
+  require a.abs() <= b.abs()
+  claim a * a <= b * b
+}
+
+// The rest is algebra, in which the gaps are just numbers that have those two parts.
+proof fn gaps_compare(
+  nearest: Fraction,
+  gap: Int,
+  other: Fraction,
+  other_gap: Int,
+  reach: Int,
+  aside: Int,
+  radius: u8,
+) {
+  spec end = nearest.whole
+
+  require nearest.part == reach.clamp(0, end)
+  require end * gap == two_parts(end, nearest, reach, aside),
+    end * other_gap == two_parts(end, other, reach, aside)
+
+  claim gap * other.whole * other.whole <= other_gap * end * end
+  claim if is_near(radius, nearest, reach, aside) {
+    gap <= radius * radius * end * end
+  } else {
+    other_gap > radius * radius * other.whole * other.whole
+  }
+
+  least = aside * aside + (reach - nearest.part) * (reach - nearest.part)
+  clamping_is_nearest(end, reach, other.part, other.whole)
+  multiples_compare(gap, end, other_gap, other.whole, least, Int(radius) * radius)
+}
+
+proof fn multiples_compare(
+  gap: Int,
+  whole: Int,
+  other_gap: Int,
+  other_whole: Int,
+  least: Int,
+  limit: Int,
+) {
+  require whole > 0, other_whole > 0
+  require whole * gap == whole * whole * least,
+    whole * other_gap >= other_whole * other_whole * least
+  claim gap * other_whole * other_whole <= other_gap * whole * whole
+  claim if least <= limit * whole {
+    gap <= limit * whole * whole
+  } else {
+    other_gap > limit * other_whole * other_whole
+  }
+
+  prove gap == whole * least
+}
