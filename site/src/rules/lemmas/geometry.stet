@@ -88,20 +88,6 @@ proof fn gap_has_two_parts(line: Segment, end: Int, place: Fraction, point: Poin
   require end == line.reach_of(line.to)
   claim end * squared_gap(line, place, point)
     == two_parts(end, place, line.reach_of(point), line.side_of(point))
-
-  (across, along) =
-    (place.whole * line.side_of(point), end * place.part - place.whole * line.reach_of(point))
-  (x, y) = (line.to.x - line.from.x, line.to.y - line.from.y)
-  east = (line.from.x - point.x) * place.whole + x * place.part
-  south = (line.from.y - point.y) * place.whole + y * place.part
-  prove across == y * east - x * south
-  prove along == x * east + y * south
-  turning_keeps_lengths(x, y, east, south, across, along)
-}
-
-proof fn turning_keeps_lengths(x: Int, y: Int, east: Int, south: Int, across: Int, along: Int) {
-  require across == y * east - x * south, along == x * east + y * south
-  claim (x * x + y * y) * (east * east + south * south) == across * across + along * along
 }
 
 // Of the numbers from 0 to `end`, none is nearer to `reach` than the one that it's clamped to.
@@ -112,7 +98,6 @@ proof fn clamping_is_nearest(end: Int, reach: Int, part: Int, whole: Int) {
   spec other = end * part - whole * reach
   claim least * least <= other * other
 
-  prove least.abs() <= other.abs()
   squares_keep_order(least, other)
 }
 
