@@ -80,6 +80,8 @@ changes your stars. "Show what I remembered" puts them on the map.
 - A trip that's under 55 cm from an earlier trip's burst shares it, and the burst says how many they
   are. The clean route's high steps are numbered.
 - A friend's field earns stars like any other, and opening its link again gives the same field.
+- When you come back from another page, tab or window, the walk is as you left it, and nothing counts
+  as held until you press it again.
 - With two fingers on the field, the later one steers. Opposite keys cancel while they're both down.
 - The smallest screens that it's laid out for are 320 by 480 upright, and 480 by 300 sideways.
 
@@ -193,6 +195,7 @@ a campsite is made.
 
 - Proved: a camper who's standing sets off when steered, and no old tap gets in the way. Each stride
   goes the way that it's steered, unless a tent or the hedge is there.
+- Only tested: that nothing is held when you come back to the page.
 
 Nobody has listened to the sound.
 

@@ -44,6 +44,9 @@ pub var remarks: List<Remark> = []
 
 var steering = Steering()
 
+// The player has been away from the page, and hasn't pressed a steering key since.
+var is_just_back = false
+
 pub fn choose(night: Night) { @chosen_night = night }
 
 pub fn start() {
@@ -123,8 +126,10 @@ pub fn show(chosen: Overlay, is_shown: Bool) {
 }
 
 pub fn press_key(key: Str, is_repeat: Bool) {
-  // A key that was down before this question came up goes on repeating.
-  if is_repeat and tonight.phase == some(:recalling) and not @steering.holds_key(key) { return }
+  // A key that was down before this question came up, or before they came back, goes on repeating.
+  needs_a_fresh_press = tonight.phase == some(:recalling) or @is_just_back
+  if is_repeat and needs_a_fresh_press and not @steering.holds_key(key) { return }
+  @is_just_back = false
   @steering.press_key(key)
   if nudge_of(key) is some(nudge) { reply(nudge) }
 }
@@ -145,10 +150,12 @@ pub fn release_pointer(id: Int) { @steering.release_pointer(id) }
 
 pub fn let_go() { @steering = Steering() }
 
-// A key that's let go in another window is never reported.
-task let_go_on_blur {
+// A key or a button that's let go anywhere else is never reported. Going to another page doesn't
+// take the focus from this one, which the browser may keep as it is for Back or Forward.
+task let_go_on_leaving {
   loop {
-    await Window.wait_for(["blur"])
+    await Window.wait_for(["blur", "pagehide", "visibilitychange"])
     let_go()
+    @is_just_back = true
   }
 }
