@@ -179,6 +179,37 @@ test "Space presses no button, and Enter confirms unless the focus is on Skip to
   expect tab.texts(css("h2")) == ["You slept on the grass"]
 }
 
+fn press_and_slide_off(tab: BrowserTab, button: Str) {
+  tab.hover(button)
+  tab.pointer_down()
+  point_at(tab, 800, 600)
+  tab.pointer_up()
+}
+
+// This takes the focus away first, so that Tab is what brings it there.
+fn tab_to_skip(tab: BrowserTab) {
+  tab.focus("That's where")
+  tab.press("tab")
+  expect tab.is_focused("Skip to morning")
+}
+
+test "Enter confirms after the mouse has been on Skip to morning, and skips after tabbing to it" {
+  set_time_limit(120s)
+  tab = open_at_the_questions(monday)
+  if each(true, false) {
+    press_and_slide_off(tab, "Skip to morning")
+  } else {
+    tab.right_click("Skip to morning")
+  }
+
+  tab.press("right")
+  tab.press("enter")
+  expect shown(tab) == [second, no_mark]
+  tab_to_skip(tab)
+  tab.press("enter")
+  expect tab.stored(:local, "logbook") == `{"best":{},"errors":[300]}`
+}
+
 // The field, the question and both buttons are wholly on the screen, with no notice over them.
 fn is_all_in_view(tab: BrowserTab, width: Int, height: Int) -> Bool {
   boxes = tab.bounding_boxes(css("#field, h2, .replies button"))
