@@ -210,6 +210,20 @@ test "Enter confirms after the mouse has been on Skip to morning, and skips afte
   expect tab.stored(:local, "logbook") == `{"best":{},"errors":[300]}`
 }
 
+test "whichever button the mouse has been on, and wherever the focus was, Enter confirms" {
+  set_time_limit(120s)
+  button = each("Skip to morning", "That's where", "Turn the sound off")
+  is_right_click = each(false, true)
+  tab = open_at_the_questions(saturday)
+  for earlier in [none, some("Turn the sound off"), some("Skip to morning")] {
+    if earlier is some(target) { tab.focus(target) }
+    if is_right_click { tab.right_click(button) } else { press_and_slide_off(tab, button) }
+    answer(tab, [400])
+  }
+
+  expect tab.stored(:local, "logbook") == `{"best":{},"errors":[-58,10,-260]}`
+}
+
 // The field, the question and both buttons are wholly on the screen, with no notice over them.
 fn is_all_in_view(tab: BrowserTab, width: Int, height: Int) -> Bool {
   boxes = tab.bounding_boxes(css("#field, h2, .replies button"))
