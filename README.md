@@ -74,7 +74,8 @@ changes your stars. "Show what I remembered" puts them on the map.
 - The line about your habit appears once three answers are kept, if some are from an earlier night.
 - Space, F, and a key or a finger that was already down when a question came up do nothing in it.
 - Enter confirms wherever the focus is, unless you've tabbed to "Skip to morning", which it then
-  presses. While the sound button's tooltip is showing, the first Escape only closes that.
+  presses. The mouse never leaves the focus on that button. While the sound button's tooltip is
+  showing, the first Escape only closes that.
 - The lean and the miss are rounded before the headline is chosen, and a half goes away from zero.
   The gauge runs 2 m each way, and a larger error's dot sits at its end.
 - A trip that's under 55 cm from an earlier trip's burst shares it, and the burst says how many they
