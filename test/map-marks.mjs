@@ -3,7 +3,8 @@
 import assert from "node:assert/strict";
 import test from "node:test";
 import {
-  click, goToTheMorning, monday, openInTheDark, starsEarned, texts, wait, walk, withTab,
+  anyField, click, dice, goToTheMorning, monday, openInTheDark, starsEarned, texts, wait, walk,
+  withTab,
 } from "./support/playing.mjs";
 
 const withReader = (play) => withTab((tab) => tab.inject("reader.js").then(() => play(tab)));
@@ -42,4 +43,49 @@ test("three near misses at one spot have one ring, which says 3", withReader(asy
   const map = await mapOf(tab, monday, "17E 3W 3E 3W 3E 3W");
   assert.deepEqual(await texts(tab, ".tally .near-miss"), ["3 near misses"]);
   assert.deepEqual([map.rings.length, wordsLike(/^\d+$/, map)], [1, ["3"]]);
+}));
+
+// A good part of the mark shows, and it isn't on top of another of its kind.
+function isPlain(mark, n, marks) {
+  const isApart = (other) => Math.hypot(mark.x - other.x, mark.y - other.y) >= 55;
+  return mark.pixels > 400 && marks.slice(0, n).every(isApart);
+}
+
+// Counts as a player would. A mark is one unless it has a number, and a burst's number is white.
+function countsOn(map) {
+  const words = map.words.filter((it) => it.isClear);
+  const count = (marks, isItsInk) => words
+    .filter((it) => /^\d+$/.test(it.text) && isItsInk(it.ink))
+    .reduce((total, it) => total + Number(it.text) - 1, marks.filter(isPlain).length);
+  return {
+    trips: count(map.bursts, (ink) => ink === "#ffffff"),
+    nearMisses: count(map.rings, (ink) => ink !== "#ffffff"),
+    needless: words.filter((it) => it.text.startsWith("needless")).length,
+  };
+}
+
+// Goes as far as the first ropes, and then paces about among them.
+function anyWalk(below) {
+  const moves = [`${8 + below(10)}E`];
+  for (let n = 0; n < 24; n++) {
+    const [out, back] = ["EW", "EW", "WE", "NS", "SN"][below(5)], strides = 1 + below(4);
+    if (below(4) === 0) moves.push("^");
+    moves.push(`${strides}${out}`, `${strides - below(2)}${back}`);
+  }
+  return moves.join(" ");
+}
+
+test("after any walk, the map's marks add up to the report's counts", withReader(async (tab) => {
+  const below = dice(3);
+  const walks = [
+    // This has three near misses and three trips, all at one spot.
+    [monday, "17E 3W 3E 3W 3E 3W 4E 1W 1E ^"],
+    ...Array.from({ length: 10 }, () => [anyField(below), anyWalk(below)]),
+  ];
+
+  for (const [field, moves] of walks) {
+    const map = await mapOf(tab, field, moves);
+    const [trips, nearMisses, , needless] = (await texts(tab, ".tally li")).map((it) => parseInt(it));
+    assert.deepEqual(countsOn(map), { trips, nearMisses, needless }, `${field} ${moves}`);
+  }
 }));

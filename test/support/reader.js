@@ -45,8 +45,8 @@
         const isOnMap = x >= 0 && y >= 0 && x + width <= 1600 && y + height <= 1280;
         return { text, ink, isClear: isOnMap && probe.pixels(...box).join() === pixels };
       }),
-      rings: rings.map((center) => countPixels(orange, center, 36)),
-      bursts: bursts.map((center) => countPixels(red, center, 28)),
+      rings: rings.map((center) => ({ ...center, pixels: countPixels(orange, center, 36) })),
+      bursts: bursts.map((center) => ({ ...center, pixels: countPixels(red, center, 28) })),
     };
   };
 }
