@@ -68,6 +68,8 @@ changes your stars. "Show what I remembered" puts them on the map.
   beside, without crossing.
 - A high step's tag compares its middle with the nearest rope that you crossed within 2 m of walking,
   and says how *early* or *late* it was. That has no part in the report on your memory.
+- A needless high step is violet, and goes over a good one. It always has a violet tag, which says
+  "needless" or "needless, 113 cm early", and never "spot on".
 - Stars, the errors of your last 50 answers and the sound setting are kept in the browser. Stars are
   saved by the stride that reaches bed, and answers at sunrise. The guesses that earlier versions
   saved are dropped.

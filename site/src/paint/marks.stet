@@ -5,8 +5,8 @@ import ../rules/geometry { Point, Segment }
 import ../rules/piles { piles_of }
 import ../rules/review { Guess, HighStep, NearMiss }
 import ../rules/walk { Walk }
-import ../rules/wording { creep_tag }
 import ./pen { Pen, disc, label, polygon, polyline, rule, stroke_with, write }
+import ./tags { Tag, tag_size }
 
 const trip_red = "#e03127"
 const cleared_yellow = "#ffe066"
@@ -71,8 +71,14 @@ pub fn draw_remembered_rope(pen: Pen, rope: Segment, expected: Point, guess: Gue
   disc(pen, guess.crossing.point, 7.0, memory_blue)
 }
 
-pub fn draw_creep_tag(pen: Pen, spot: Point, creep: Int) {
-  label(pen, creep_tag(creep), spot, 28.0, "white", memory_blue)
+pub fn draw_tag(pen: Pen, tag: Tag) {
+  (ink, paper) = match tag.subject {
+    :camper => ("white", "#3b3350")
+    :good_step => ("white", memory_blue)
+    :needless_step => ("#2a1450", needless_violet)
+  }
+
+  label(pen, tag.text, tag.box.center, F64(tag_size), ink, paper)
 }
 
 pub fn draw_tag_string(pen: Pen, from: Point, to: Point) {

@@ -10,7 +10,7 @@ import ./feet { draw_foot, footprint }
 import ./marks
 import ./pen { Pen, cover, disc, fill_field, label, polyline }
 import ./scenery { Scenery }
-import ./tags { spot_for_tag, tag_at }
+import ./tags { tags_for }
 import ./tents { draw_ropes }
 
 const dawn_time = 1200
@@ -41,7 +41,8 @@ fn draw_sunshine(pen: Pen) {
 }
 
 fn draw_trail(pen: Pen, walk: Walk, review: Review, shown: Int) {
-  steps = review.high_steps.filter(step => step.end <= shown)
+  // The needless ones go on top, since they're what cost a star.
+  steps = review.high_steps.filter(step => step.end <= shown).sorted_by(step => step.is_needless)
   for step in steps { marks.draw_high_step(pen, walk, step) }
 
   // A band would hide the very rope that it cleared.
@@ -72,27 +73,17 @@ fn draw_names(pen: Pen, walk: Walk, shown: Int) {
   }
 }
 
-// Each tag stands clear of the walk, so that it hides nothing that happened there.
+// The tags go on last, so that no string or remembered rope runs through one.
 fn draw_tags(pen: Pen, walk: Walk, review: Review, shown: Int) {
-  var busy = walk.layout.tents.map(tent => tent.center) + walk.strides.map(stride => stride.path.to)
-  if not walk.is_home() {
-    spot = spot_for_tag(walk.position(), busy)
-    busy.extend(tag_at(spot))
-    if shown == walk.strides.size {
-      marks.draw_tag_string(pen, walk.position(), spot)
-      label(pen, "You, zzz", spot, 28.0, "white", "#3b3350")
-    }
-  }
-
+  tags = tags_for(walk, review).filter(tag => tag.strides <= shown)
+  for tag in tags { marks.draw_tag_string(pen, tag.anchor, tag.box.center) }
   for step in review.high_steps {
     guess = step.guess else continue
     if step.end > shown { break }
-    spot = spot_for_tag(step.middle, busy)
-    busy.extend(tag_at(spot))
-    marks.draw_tag_string(pen, step.middle, spot)
     marks.draw_remembered_rope(pen, walk.layout.ropes[guess.crossing.rope].line, step.middle, guess)
-    marks.draw_creep_tag(pen, spot, guess.creep)
   }
+
+  for tag in tags { marks.draw_tag(pen, tag) }
 }
 
 fn draw_mishaps(pen: Pen, review: Review, shown: Int) {

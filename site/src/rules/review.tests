@@ -6,7 +6,7 @@ import ./piles { piles_of }
 import ./pitching { pitch }
 import ./verdict { stars_for }
 import ./walk { east, go, north, south, west }
-import ./wording { creep_tag }
+import ./wording { creep_tag, high_step_tag }
 
 // Walks east for 36 strides, to bed, and steps high after each of these numbers of strides.
 fn straight_home(high_steps: [Int]) -> Walk {
@@ -38,6 +38,22 @@ test "a high step that comes early is needless, and is measured against the rope
 test "a high step that's far from any rope is neither early nor late" {
   morning = review(straight_home([27]))
   expect morning.needless_count() == 1 and creeps_of(morning) == []
+}
+
+test "a needless high step's tag says so, then says if it was early or late, and is never spot on" {
+  (is_needless, creep, tag) = each<(Bool, Int?, Text?)>(
+    (true, some(21), some("needless, 21 cm early")),
+    (true, some(-21), some("needless, 21 cm late")),
+    (true, some(20), some("needless")),
+    (true, some(-20), some("needless")),
+    (true, none, some("needless")),
+    (false, some(-21), some("21 cm late")),
+    (false, some(20), some("spot on")),
+    (false, none, none),
+  )
+  step = review(straight_home([4])).high_steps[0]
+  guess = creep.map(it => Guess { ..(step.guess else panic("it cleared a rope")), creep: it })
+  expect high_step_tag(HighStep { ..step, is_needless, guess }) == tag
 }
 
 test "a high step is a guess at a rope that's up to 2 m before or after it, and no further" {

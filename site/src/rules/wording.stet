@@ -1,5 +1,5 @@
 // The sentences of the morning's report.
-import ./review { Review }
+import ./review { HighStep, Review }
 import ./verdict { Drift, Reading, Stars, reading_of, spot_on_reach }
 import ./walk { Walk }
 
@@ -81,6 +81,19 @@ pub fn error_tag(error: Int) -> Text {
 }
 
 // What the map says beside a high step.
+pub fn high_step_tag(step: HighStep) -> Text? {
+  // Every needless one has a tag that says so, and no other does.
+  claim step.is_needless == (result is some(tag) and tag.starts_with("needless"))
+
+  creep = step.guess?.creep
+  if not step.is_needless { return creep.map(creep_tag) }
+  if creep is some(it) and it.abs() > spot_on_reach {
+    "needless, {creep_tag(it)}"
+  } else {
+    "needless"
+  }
+}
+
 pub fn creep_tag(creep: Int) -> Text {
   if creep.abs() <= spot_on_reach { return "spot on" }
   "{creep.abs()} cm {if creep > 0 { "early" } else { "late" }}"
