@@ -2,10 +2,11 @@
 import browser
 import math { tau }
 import ../rules/geometry { Point, Segment }
-import ../rules/piles { piles_of }
-import ../rules/review { Guess, HighStep, NearMiss }
+import ../rules/piles { Pile }
+import ../rules/review { Guess, HighStep }
 import ../rules/walk { Walk }
-import ./pen { Pen, disc, label, polygon, polyline, rule, stroke_with, write }
+import ./mishaps { Mishaps, burst_radius }
+import ./pen { Pen, disc, label, polygon, polyline, rule, stroke_with, write_outlined }
 import ./tags { Tag, tag_size }
 
 const trip_red = "#e03127"
@@ -17,18 +18,29 @@ pub const memory_blue = "#1659c9"
 // A remembered rope is drawn this far to each side of the camper's path.
 const ghost_reach = 85.0
 
-// Trips at one spot share a larger burst, which says how many they are.
-pub fn draw_trips(pen: Pen, points: [Point]) {
-  piles = piles_of(points)
-  for pile in piles {
-    radius = if pile.count > 1 { 50.0 } else { 28.0 }
-    polygon(pen, burst(pile.point, radius + 8.0), "white")
-    polygon(pen, burst(pile.point, radius), trip_red)
+// The smaller marks go over the larger, so that some of each one shows, and the numbers go last.
+pub fn draw_mishaps(pen: Pen, mishaps: Mishaps) {
+  for number in mishaps.numbers {
+    color = if number.shape == :burst { trip_red } else { near_miss_orange }
+    rule(pen, Segment { from: number.pile.point, to: number.box.center }, 6.0, color)
   }
 
-  for pile in piles {
-    if pile.count > 1 { write(pen, "{pile.count}", pile.point, 44.0, "white") }
+  for pile in mishaps.bursts.filter(pile => pile.count > 1) { draw_burst(pen, pile) }
+  for pile in mishaps.rings { draw_ring(pen, pile.point) }
+  for pile in mishaps.bursts.filter(pile => pile.count == 1) { draw_burst(pen, pile) }
+  for number in mishaps.numbers {
+    (text, center, size) = ("{number.pile.count}", number.box.center, F64(number.shape.number_size))
+    match number.shape {
+      :burst => write_outlined(pen, text, center, size, "white", trip_red)
+      :ring => label(pen, text, center, size, "#3a1c00", "#ffdcb0")
+    }
   }
+}
+
+fn draw_burst(pen: Pen, pile: Pile) {
+  radius = F64(burst_radius(pile))
+  polygon(pen, burst(pile.point, radius), "white")
+  polygon(pen, burst(pile.point, radius - 8.0), trip_red)
 }
 
 fn burst(center: Point, radius: F64) -> List<Point> {
@@ -38,8 +50,7 @@ fn burst(center: Point, radius: F64) -> List<Point> {
   })
 }
 
-pub fn draw_near_miss(pen: Pen, miss: NearMiss) {
-  center = miss.gap.at(0.5)
+fn draw_ring(pen: Pen, center: Point) {
   pen.begin_path()
   pen.arc(center.x, center.y, 32, 0, tau)
   stroke_with(pen, 13.0, "white")

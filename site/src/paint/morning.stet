@@ -8,6 +8,7 @@ import ./answers as remembered
 import ./beam { darkness }
 import ./feet { draw_foot, footprint }
 import ./marks
+import ./mishaps { mishaps_of }
 import ./pen { Pen, cover, disc, fill_field, label, polyline }
 import ./scenery { Scenery }
 import ./tags { tags_for }
@@ -28,7 +29,7 @@ pub fn draw_morning(pen: Pen, edit scenery: Scenery, walk: Walk, review: Review,
   draw_trail(pen, walk, review, shown)
   draw_tags(pen, walk, review, shown)
   draw_names(pen, walk, shown)
-  draw_mishaps(pen, review, shown)
+  marks.draw_mishaps(pen, mishaps_of(review, shown))
   if time < dawn_time { cover(pen, darkness(1.0 - F64(time) / F64(dawn_time))) }
 }
 
@@ -84,14 +85,6 @@ fn draw_tags(pen: Pen, walk: Walk, review: Review, shown: Int) {
   }
 
   for tag in tags { marks.draw_tag(pen, tag) }
-}
-
-fn draw_mishaps(pen: Pen, review: Review, shown: Int) {
-  for miss in review.near_misses {
-    if miss.stride < shown { marks.draw_near_miss(pen, miss) }
-  }
-
-  marks.draw_trips(pen, review.trips.filter(trip => trip.stride < shown).map(trip => trip.point))
 }
 
 // The answers take the place of the walk.

@@ -66,11 +66,23 @@ pub fn label(pen: Pen, text: Str, center: Point, size: F64, ink: Str, paper: Str
   write(pen, text, center, size, ink)
 }
 
-pub fn write(pen: Pen, text: Str, center: Point, size: F64, ink: Str) {
+// The outline keeps the words clear of whatever is under them.
+pub fn write_outlined(pen: Pen, text: Str, center: Point, size: F64, ink: Str, outline: Str) {
+  set_font(pen, size)
+  pen.line_join = :round
+  pen.line_width = 10
+  pen.stroke_style = outline
+  pen.stroke_text(text, center.x, baseline(center, size))
+  write(pen, text, center, size, ink)
+}
+
+fn write(pen: Pen, text: Str, center: Point, size: F64, ink: Str) {
   set_font(pen, size)
   pen.fill_style = ink
-  pen.fill_text(text, center.x, F64(center.y) + size * 0.05)
+  pen.fill_text(text, center.x, baseline(center, size))
 }
+
+fn baseline(center: Point, size: F64) -> F64 { F64(center.y) + size * 0.05 }
 
 fn set_font(pen: Pen, size: F64) {
   pen.font = "700 {size}px ui-rounded, system-ui, sans-serif"

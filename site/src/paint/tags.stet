@@ -5,6 +5,7 @@ import ../rules/layout { field_height, field_width }
 import ../rules/review { Review }
 import ../rules/walk { Walk }
 import ../rules/wording { high_step_tag }
+import ./mishaps { mishaps_of }
 import ./room { Box }
 
 pub const tag_size = 28
@@ -19,7 +20,7 @@ fn Tag.new(subject: Subject, text: Str, anchor: Point, strides: Int) -> Tag {
 }
 
 // Each tag stands clear of the walk if it can, so that it hides nothing that happened there. It
-// matters more that it's clear of the other tags and the sleepers' names.
+// matters more that it's clear of the other tags, the sleepers' names, and the bursts and rings.
 pub fn tags_for(walk: Walk, review: Review) -> List<Tag> {
   var tags = review.high_steps.filter_map(step => {
     subject = if step.is_needless { Subject.needless_step } else { Subject.good_step }
@@ -32,6 +33,7 @@ pub fn tags_for(walk: Walk, review: Review) -> List<Tag> {
 
   var busy = walk.layout.tents.map(tent => tent.center) + walk.strides.map(stride => stride.path.to)
   var taken = walk.layout.tents.map(tent => Box.of_label("{tent.sleeper}!", tent.center, tag_size))
+  taken.extend(mishaps_of(review, walk.strides.size).boxes())
   for edit tag in tags {
     reach = max(half_width, F64(tag.box.half_width))
     spots = spots_round(tag.anchor, 1)

@@ -1,13 +1,13 @@
-// Trips that are so close together that one's mark would hide another's.
+// Trips, or near misses, that are so close together that one's mark would hide another's.
 import ./geometry { Point }
 
 const pile_reach = 55
 
-// A pile stays at its first trip, so that it doesn't move as the walk is replayed.
+// A pile stays at its first point, so that it doesn't move as the walk is replayed.
 pub data Pile { point: Point, count: Int }
 
 pub fn piles_of(points: [Point]) -> List<Pile> {
-  // Every trip is counted once, and no pile is on top of another.
+  // Every point is counted once, and no pile is on top of another.
   claim result.sum(pile => pile.count) == points.size
   claim every later in 0..result.size {
     every earlier in 0..later { not are_close(result[earlier].point, result[later].point) }
