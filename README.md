@@ -33,10 +33,9 @@ to the south-east corner. The *truth* is how far a line runs before it comes to 
 or tent's wall, or else its whole length.
 
 A peg counts as it's drawn. It's on a line if its middle is 9 cm or less from it, whether or not the
-line also crosses its rope, and its place is the line's nearest point to that middle. A rope or a wall
-has to touch the line. Anything that the line passes further from doesn't count, however near, so a
-mark on a peg that's 10 cm to one side is measured against whatever is really first on the line. A peg
-trips nobody.
+line also crosses its rope, and its place is the line's nearest point to that middle. That's the
+limit: a peg that the line passes further from doesn't count, however near, and nor does a rope or a
+wall that it doesn't touch. A peg trips nobody.
 
 An answer's *error* is the truth less your mark's distance, to the nearest centimeter. It's spot on up
 to 20 cm either way, and otherwise closer or further.
@@ -54,7 +53,8 @@ changes your stars. "Show what I remembered" puts them on the map.
 - For the same reason, no frame swings the beam past anything without lighting it. So on a device
   that draws under 12 frames a second, the wait can be over a second. It's then 11 frames at most.
 - If the browser resets its graphics, whatever was on show comes back. While the picture is gone the
-  light waits, even if you've seen enough, and the rest of the game doesn't.
+  light waits, even if you've seen enough, and the rest of the game doesn't. The page learns of a
+  reset a moment late, but the beam is wide enough to make up for two frames that were never shown.
 - F and "I've seen enough" count only while the beam is sweeping or flickering, and only once. An F
   that's held from before then doesn't count. The button goes when the light does, and no other takes
   its place.
@@ -143,8 +143,7 @@ a campsite is made.
 - Proved: when the field's picture is made, every rope is drawn, after the tents and the hedge.
 - Proved: no time passes for the beam while the page knows that the browser has taken its picture.
 - Only tested: that the ropes then show on the screen, in the beam, brightly enough to see. So are
-  noticing a reset of the graphics, and painting everything again. The browser can take a frame or so
-  to tell the page, which the beam's width makes up for, as long as it's no more than two.
+  noticing a reset of the graphics, and painting everything again.
 - Only tested: that the whole field is in view, and that no notice, tooltip or foot hides a rope.
 
 **Once you've seen enough, you can walk within a second.**

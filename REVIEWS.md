@@ -1,5 +1,8 @@
 # Reviews
 
+These have since been fixed: bugs 1 and 3 of the first review, bugs 1 to 3 of the second, and its
+point about a mark on a rope's end. The rest still stand.
+
 ## 2027-01-09, of d6afa86
 
 I read the code and its claims, and played the page in headless Chromium in real time, by keys, mouse
