@@ -63,7 +63,8 @@ changes your stars. "Show what I remembered" puts them on the map.
 - A foot that lands exactly on a rope counts as being on one fixed side of it. So stepping on and back
   off is two trips from one side and none from the other, and going on over is always one.
 - Tents and the hedge stop you, but trip and wake nobody. If you're lost, you can sleep on the grass.
-- A press in the middle of a high step costs nothing. A high step that clears no rope is *needless*.
+- A press in the middle of a high step costs nothing, but one during its fourth stride spends another.
+  A high step that clears no rope is *needless*.
 - A *near miss* is an ordinary stride within 30 cm of a rope that you then leave, or end the night
   beside, without crossing.
 - A high step's tag compares its middle with the nearest rope that you crossed within 2 m of walking,

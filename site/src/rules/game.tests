@@ -45,6 +45,16 @@ test "one stride over two ropes wakes both of their owners" {
     == [:woke(1), :woke(2)]
 }
 
+test "a press during a high step's third stride costs nothing, and one during its fourth does" {
+  (strides, left) = each((3, 2), (4, 1))
+  var game = game_in_the_dark(), steering = Steering()
+  expect game.step_high()
+  steering.press_key("ArrowUp")
+  while game.walk.strides.size < strides { _ = game.advance(20, edit steering) }
+  _ = game.step_high()
+  expect game.motion == :high_striding and game.walk.high_steps_left() == left
+}
+
 test "the camper walks at the same speed on any screen" {
   frame = each(4, 16, 50, 100)
   var game = game_in_the_dark(), steering = Steering()
