@@ -99,6 +99,17 @@ pub fn is_over_the_field(tab: BrowserTab, target: Str) -> Bool {
 
 pub fn is_black(color: TestColor) -> Bool { (color.r, color.g, color.b) == (6, 8, 18) }
 
+// A rope is almost white, and the grass has far less blue in it, by any light.
+pub fn is_rope_colored(color: TestColor) -> Bool { color.b > 170 }
+
+// These read a row of stars as a screen reader does, as in "2 of 3 stars".
+pub fn stars_earned(tab: BrowserTab) -> Text? { stars_in(tab, ".verdict") }
+pub fn stars_on_monday(tab: BrowserTab) -> Text? { stars_in(tab, "[aria-label=Monday]") }
+
+fn stars_in(tab: BrowserTab, holder: Str) -> Text? {
+  tab.attribute(css("{holder} .stars"), "aria-label")
+}
+
 // On this campsite the camper starts at (120, 732), and bed is 41 strides due east. Tomasz's rope
 // crosses that line at x = 652.8, in the 18th stride, and Wanjiru's at x = 692.2, in the 20th.
 pub const monday = "/?night=monday&pitch=3"

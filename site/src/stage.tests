@@ -1,12 +1,10 @@
 import test_tabs { BrowserTab, css, wait }
 import ./helpers {
-  blunder_home, canvas, color_at, colors_at, is_black, monday, open_at, open_in_the_dark, saturday,
-  scale_of, sleep_until_morning, stagger_east, wait_for_the_dark, walk,
+  blunder_home, canvas, color_at, colors_at, is_black, is_rope_colored, monday, open_at,
+  open_in_the_dark, saturday, scale_of, sleep_until_morning, stagger_east, wait_for_the_dark, walk,
 }
 
 with test_tabs
-
-fn is_rope_colored(tab: BrowserTab, point: Point) -> Bool { color_at(tab, point).b > 170 }
 
 // The leading foot is on the line that the camper walks along, just to one side or the other.
 fn has_foot_at(tab: BrowserTab, x: Int, y: Int) -> Bool {
@@ -16,14 +14,11 @@ fn has_foot_at(tab: BrowserTab, x: Int, y: Int) -> Bool {
 test "the first screen shows a campsite, but not the one that's about to be played" {
   tab = open_at(monday)
   wait(200ms)
-  expect is_rope_colored(
-    tab,
-    showpiece.ropes
-        .map(rope => rope.line.at(0.5))
-        .min_by(it => it.distance_to(Point { x: 900, y: 700 }))
-      else panic("it has ropes"),
-  )
-  expect not is_rope_colored(tab, Point { x: 692, y: 732 })
+  middles = showpiece.ropes.map(rope => rope.line.at(0.5))
+  in_the_beam =
+    middles.min_by(it => it.distance_to(Point { x: 900, y: 700 })) else panic("it has ropes")
+  expect is_rope_colored(color_at(tab, in_the_beam))
+  expect not is_rope_colored(color_at(tab, Point { x: 692, y: 732 }))
 }
 
 test "the canvas is the 16 m by 12.8 m that the ropes are proved to be inside" {
@@ -42,7 +37,7 @@ test "the fastest sweep shows every rope from end to end, and then the dark hide
   var unseen = copy points
   for _ in 0..16 {
     wait(300ms)
-    unseen.retain(point => not is_rope_colored(tab, point))
+    unseen.retain(point => not is_rope_colored(color_at(tab, point)))
   }
 
   expect unseen == []
@@ -59,7 +54,7 @@ test "the sweep waits while the tab is hidden" {
   wait(1m)
   tab.show()
   wait(100ms)
-  expect is_rope_colored(tab, Point { x: 692, y: 732 })
+  expect is_rope_colored(color_at(tab, Point { x: 692, y: 732 }))
 
   // The ropes to the hedge are outside the beam just now.
   expect is_black(color_at(tab, Point { x: 712, y: 38 }))
@@ -165,8 +160,8 @@ test "the morning's map marks each thing where it happened" {
     and color_at(tab, Point { x: 789, y: 1001 }).g > 200
 
   // The ropes are where the flashlight showed them.
-  expect is_rope_colored(tab, Point { x: 750, y: 577 })
-    and is_rope_colored(tab, Point { x: 775, y: 872 })
+  expect is_rope_colored(color_at(tab, Point { x: 750, y: 577 }))
+    and is_rope_colored(color_at(tab, Point { x: 775, y: 872 }))
 }
 
 fn sleep_here(tab: BrowserTab) {

@@ -1,6 +1,6 @@
 import test_tabs { BrowserTab, css, wait }
 import ./helpers {
-  canvas, colors_at, monday, open_at, sleep_until_morning, wait_for_the_dark, walk,
+  canvas, colors_at, is_rope_colored, monday, open_at, sleep_until_morning, wait_for_the_dark, walk,
 }
 
 with test_tabs
@@ -46,6 +46,6 @@ test "nothing that's done to the page during a night changes its field, or forge
 
   // The route is painted over one of the pegs, so this looks at the ends by the tents.
   ropes = pitch(:monday, 3).solution.layout.ropes
-  expect colors_at(tab, ropes.map(rope => rope.line.at(0.1))).all(color => color.b > 170)
+  expect colors_at(tab, ropes.map(rope => rope.line.at(0.1))).all(is_rope_colored)
   expect tab.texts(css(".tally .trip")) == ["2 trips"]
 }

@@ -1,5 +1,7 @@
 import test_tabs { BrowserTab, css, wait }
-import ../helpers { color_at, colors_at, is_black, open_at, wait_for_the_beam, wait_for_the_dark }
+import ../helpers {
+  color_at, colors_at, is_black, is_rope_colored, open_at, wait_for_the_beam, wait_for_the_dark,
+}
 import ../rules/layout { Layout }
 import ../rules/nights { Night }
 import ../rules/pitching { pitch }
@@ -41,7 +43,7 @@ fn watch_the_sweep(tab: BrowserTab, night: Night, layout: Layout) {
     })
 
     for index, color in colors_at(tab, at_an_edge) {
-      expect (at_an_edge[index], color.b > 170) == (at_an_edge[index], true)
+      expect (at_an_edge[index], is_rope_colored(color)) == (at_an_edge[index], true)
     }
 
     if n % 20 == 10 {
@@ -81,7 +83,7 @@ test "a player who has seen enough at once is still shown every rope, however sl
   tab.press("f")
   var unseen = copy points
   for _ in 0..max(rate, 11) {
-    unseen.retain(point => color_at(tab, point).b <= 170)
+    unseen.retain(point => not is_rope_colored(color_at(tab, point)))
     wait(1s / rate)
   }
 

@@ -2,20 +2,18 @@ import test_tabs { BrowserTab, becomes_true, css, wait }
 import ../helpers {
   answer, blunder_home, color_at, give_up, mark, monday, open_at, open_at_the_questions,
   open_in_the_dark, point_at, saturday, skip_the_questions, sleep_until_morning, stagger_east,
-  wait_for_the_dark, walk,
+  stars_earned, stars_on_monday, wait_for_the_dark, walk,
 }
-import ../rules/geometry { Point }
 import ../rules/pitching { pitch }
+import ../rules/steering { keys_for }
 
 with test_tabs
-
-fn stars_shown(tab: BrowserTab) -> Text? { tab.attribute(css(".verdict .stars"), "aria-label") }
 
 test "the report adds up a blundering walk" {
   set_time_limit(120s)
   tab = open_in_the_dark(monday)
   blunder_home(tab)
-  expect tab.texts(css("h2")) == ["Home, but not quietly"] and stars_shown(tab) == "1 of 3 stars"
+  expect tab.texts(css("h2")) == ["Home, but not quietly"] and stars_earned(tab) == "1 of 3 stars"
 
   // That's 49 strides of 30 cm.
   expect tab.texts(css("#story")) == ["You walked 14.7 m and woke Tomasz."]
@@ -38,7 +36,7 @@ test "a camper who gives up gets a report too, and can see the route that they m
 
   sleep_until_morning(tab)
   wait(2s)
-  expect tab.texts(css("h2")) == ["You slept on the grass"] and stars_shown(tab) == "0 of 3 stars"
+  expect tab.texts(css("h2")) == ["You slept on the grass"] and stars_earned(tab) == "0 of 3 stars"
   expect tab.texts(css("#story")) == ["You walked 6.6 m and woke Tomasz 3 times and Wanjiru."]
   expect tab.texts(css(".tally li"))
     == ["4 trips", "0 near misses", "0 good high steps", "0 needless high steps"]
@@ -56,25 +54,19 @@ test "a camper who gives up gets a report too, and can see the route that they m
   expect color_at(tab, on_route).b < 150
 }
 
-fn keys_for(pace: Point) -> List<Text> {
-  [("right", pace.x > 0), ("left", pace.x < 0), ("down", pace.y > 0), ("up", pace.y < 0)]
-    .filter(key => key.1)
-    .map(key => Text(key.0))
-}
-
 test "the keys can follow the verified route on the hardest night, and a late Space does no harm" {
   set_time_limit(120s)
   solution = pitch(:sunday, 5).solution
   tab = open_in_the_dark("/?night=sunday&pitch=5")
   for n, stride in solution.strides {
     if solution.high_steps.has(n) { tab.press("space") }
-    for key in keys_for(stride.path.to.minus(stride.path.from)) { tab.press(key) }
+    for key in keys_for(stride.path.to.minus(stride.path.from)) { tab.press(key.name) }
     wait(600ms)
   }
 
   skip_the_questions(tab)
   tab.press("space")
-  expect tab.texts(css("h2")) == ["Like a ghost"] and stars_shown(tab) == "3 of 3 stars"
+  expect tab.texts(css("h2")) == ["Like a ghost"] and stars_earned(tab) == "3 of 3 stars"
   expect tab.texts(css(".tally li:is(.trip, .cleared, .needless)"))
     == ["0 trips", "3 good high steps", "0 needless high steps"]
 }
@@ -110,7 +102,7 @@ test "marks that all fall short mean that things crept closer" {
     "You were 67 cm off on average, and leaned 67 cm closer.",
     "Line by line: 82 cm closer, 80 cm closer, 40 cm closer.",
   ]
-  expect dots(tab) == ["0.30", "0.30", "0.40"] and stars_shown(tab) == "0 of 3 stars"
+  expect dots(tab) == ["0.30", "0.30", "0.40"] and stars_earned(tab) == "0 of 3 stars"
 }
 
 test "a mark that's right on a peg is spot on" {
@@ -198,7 +190,7 @@ test "an old logbook keeps its stars, and the habit begins afresh with the answe
     wait_for_the_dark(tab)
     give_up(tab)
     answer(tab, marks)
-    expect tab.attribute(css("[aria-label=Monday] .stars"), "aria-label") == "3 of 3 stars"
+    expect stars_on_monday(tab) == "3 of 3 stars"
     expect tab.is_visible("Turn the sound on")
     habits.push(tab.texts(css("#habit")))
   }

@@ -1,7 +1,7 @@
 import test_tabs { BrowserTab, css, role, wait }
 import ../helpers {
   answer, canvas, colors_at, is_black, monday, open_at, open_in_the_dark, sleep_until_morning,
-  wait_for_the_beam, wait_for_the_dark, wait_for_the_questions, walk,
+  stars_earned, wait_for_the_beam, wait_for_the_dark, wait_for_the_questions, walk,
 }
 import ../rules/pitching { pitch }
 
@@ -43,7 +43,7 @@ test "F ends the wait, and the walk, the questions and the stars are as they wou
     walk(tab, "right", 25)
     wait_for_the_questions(tab)
     answer(tab, [400, 410, 390])
-    expect tab.attribute(css(".verdict .stars"), "aria-label") == "3 of 3 stars"
+    expect stars_earned(tab) == "3 of 3 stars"
     tab.texts(css(".verdict, .tally, .memory :is(h3, p, #errors)"))
   })
 

@@ -1,7 +1,7 @@
 import test_tabs { BrowserTab, css, role, wait }
 import ../helpers {
   answer, canvas, colors_at, give_up, is_black, mark, monday, open_at_the_questions,
-  open_in_the_dark, point_at, saturday, scale_of, wait_for_the_questions, walk,
+  open_in_the_dark, point_at, saturday, scale_of, stars_on_monday, wait_for_the_questions, walk,
 }
 import ../rules/geometry { Point, Segment }
 import ../rules/pitching { pitch }
@@ -127,7 +127,7 @@ test "a key that's held from the walk makes no mark, and the stars don't wait fo
   for key in ["space", "f"] { tab.press(key) }
   expect shown(tab) == [first, no_mark]
   tab.reload()
-  expect tab.attribute(css("[aria-label=Monday] .stars"), "aria-label") == "3 of 3 stars"
+  expect stars_on_monday(tab) == "3 of 3 stars"
 }
 
 test "an arrow key repeats while it's held, and Enter doesn't" {

@@ -1,7 +1,7 @@
 import test_tabs { BrowserTab, css, wait }
 import ../helpers {
-  monday, open_at, open_in_the_dark, skip_the_questions, sleep_until_morning, wait_for_the_dark,
-  walk,
+  monday, open_at, open_in_the_dark, skip_the_questions, sleep_until_morning, stars_on_monday,
+  wait_for_the_dark, walk,
 }
 
 with test_tabs
@@ -16,7 +16,7 @@ test "getting home earns stars that outlast a reload, and moves on to the next n
   tab.key_down("right")
   skip_the_questions(tab)
   expect forecast(tab) == ["Tuesday: 4 tents, 5 s of light", "3 of 21 stars"]
-  expect tab.attribute(css("[aria-label=Monday] .stars"), "aria-label") == "3 of 3 stars"
+  expect stars_on_monday(tab) == "3 of 3 stars"
 
   // The key is still down, and the next night starts afresh all the same.
   tab.click("Switch on the flashlight")
@@ -37,7 +37,7 @@ test "stars are saved by the stride that reaches bed, before there's time to say
   wait(200ms)
   expect tab.texts(css(".caption")) == ["The battery’s dead. Walk home."]
   tab.reload()
-  expect tab.attribute(css("[aria-label=Monday] .stars"), "aria-label") == "3 of 3 stars"
+  expect stars_on_monday(tab) == "3 of 3 stars"
 }
 
 test "giving up loses no stars, and offers the same night again" {

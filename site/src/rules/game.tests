@@ -3,11 +3,19 @@ import ./compass { Direction }
 import ./geometry { Point }
 import ./pitching { pitch }
 import ./route { find_route }
+import ./steering { Key, keys_for }
 
 fn play(edit game: Game, edit steering: Steering, time: Int) -> List<Cue> {
   var cues = List<Cue>()
   for _ in 0..time / 20 { cues.append(game.advance(20, edit steering)) }
   cues
+}
+
+fn tap(keys: [Key], edit steering: Steering) {
+  for key in keys {
+    steering.press_key(key.letter)
+    steering.release_key(key.letter)
+  }
 }
 
 fn game_in_the_dark() -> Game {
@@ -111,14 +119,6 @@ test "a key still works after it was pressed at the same moment as its opposite"
 }
 
 type Fumble = press(Key) | release(Key) | frame
-type Key = left | right | up | down
-
-table code_of(key: Key) -> Str {
-  :left  => "ArrowLeft"
-  :right => "ArrowRight"
-  :up    => "ArrowUp"
-  :down  => "ArrowDown"
-}
 
 // These are too few to take the camper anywhere near the hedge.
 type Fumbles = List<Fumble> where it.size <= 12
@@ -133,17 +133,17 @@ test "once the keys are let go and the camper has stopped, the next tap is just 
   _ = play(edit game, edit steering, 400)
   for fumble in fumbles {
     match fumble {
-      :press(key) => steering.press_key(code_of(key))
-      :release(key) => steering.release_key(code_of(key))
+      :press(key) => steering.press_key(key.arrow)
+      :release(key) => steering.release_key(key.arrow)
       :frame => _ = game.advance(20, edit steering)
     }
   }
 
-  for key in Key.all { steering.release_key(code_of(key)) }
+  for key in Key.all { steering.release_key(key.arrow) }
   _ = play(edit game, edit steering, 1000)
   before = game.walk.position()
   offset = each(Direction.all).pace()
-  tap_toward(offset, edit steering)
+  tap(keys_for(offset), edit steering)
   _ = play(edit game, edit steering, 1000)
   expect game.walk.position() == before.plus(offset)
 }
@@ -164,19 +164,6 @@ test "bumping into a tent or the hedge takes back no stride, trip or high step" 
 // The page counts no frame as longer than this.
 type FrameTime = Int where 4 <= it <= 100
 
-fn tap_toward(offset: Point, edit steering: Steering) {
-  for (key, is_needed) in [
-    ("KeyD", offset.x > 0),
-    ("KeyA", offset.x < 0),
-    ("KeyS", offset.y > 0),
-    ("KeyW", offset.y < 0),
-  ] {
-    if not is_needed { continue }
-    steering.press_key(key)
-    steering.release_key(key)
-  }
-}
-
 test "on any campsite and any screen, the keys can follow the verified route to bed" (
   night: Night,
   seed: Int,
@@ -187,7 +174,7 @@ test "on any campsite and any screen, the keys can follow the verified route to 
   for _ in 0..12_000 / frame { _ = game.advance(frame, edit steering) }
   for n, stride in solution.strides {
     if solution.high_steps.has(n) { expect game.step_high() }
-    tap_toward(stride.path.to.minus(stride.path.from), edit steering)
+    tap(keys_for(stride.path.to.minus(stride.path.from)), edit steering)
     for _ in 0..800 / frame { _ = game.advance(frame, edit steering) }
   }
 

@@ -1,5 +1,23 @@
 const here = Point { x: 500, y: 500 }
 
+// A page test presses a key by its name, and a test of the rules by one of its codes.
+pub table Key | arrow: Str   | letter: Str {
+  left        | "ArrowLeft"  | "KeyA"
+  right       | "ArrowRight" | "KeyD"
+  up          | "ArrowUp"    | "KeyW"
+  down        | "ArrowDown"  | "KeyS"
+}
+
+// The key, or the two keys, that a player would press for this stride.
+pub fn keys_for(pace: Point) -> List<Key> {
+  Key.all.filter(key => match key {
+    :left => pace.x < 0
+    :right => pace.x > 0
+    :up => pace.y < 0
+    :down => pace.y > 0
+  })
+}
+
 test "a tap is one stride, and a held key goes on" {
   var steering = Steering()
   steering.press_key("KeyW")
