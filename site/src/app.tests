@@ -3,6 +3,7 @@ import ./helpers {
   is_over_the_field, monday, open_at, open_in_the_dark, sleep_until_morning, wait_for_the_dark,
   walk,
 }
+import ./screens { Screen, misfits }
 
 with test_tabs
 
@@ -174,13 +175,12 @@ test "on a small phone that's held sideways, the big button is on the screen" {
 }
 
 // The whole field shows at a size that can be read, and so does a thumb's worth of the big button.
-fn is_playable(tab: BrowserTab, width: Int, height: Int) -> Bool {
+fn fits_the_walk(tab: BrowserTab, screen: Screen) -> Bool {
   (field, button) = (tab.bounding_box(css("#field")), tab.bounding_box("Step high"))
   field.width >= 200.0
-    and field.y >= 0.0
-    and field.y + field.height <= F64(height)
-    and min(button.y + button.height, F64(height)) - max(button.y, 0.0) >= 44.0
-    and [field, button].all(box => box.x >= 0.0 and box.x + box.width <= F64(width))
+    and screen.holds(field)
+    and screen.holds_across(button)
+    and min(button.y + button.height, F64(screen.height)) - max(button.y, 0.0) >= 44.0
     and not tab.overflows_horizontally(css("html"))
 }
 
@@ -189,16 +189,7 @@ test "the field and the big button are on any screen from 320 by 480, either way
 
   // Friday has the most high steps to show.
   tab = open_in_the_dark("/?night=friday&pitch=1")
-  var unplayable = List<(Int, Int)>()
-  for width in [320, 375, 480, 568, 640, 667, 768, 844, 1920] {
-    for height in [300, 360, 480, 553, 640, 1080] {
-      if width < 480 and height < 480 { continue }
-      tab.resize(width, height)
-      if not is_playable(tab, width, height) { unplayable.push((width, height)) }
-    }
-  }
-
-  expect unplayable == []
+  expect misfits(tab, fits_the_walk) == []
 }
 
 test "they're on a short screen too when a night is begun from the foot of the morning's report" {
@@ -210,7 +201,7 @@ test "they're on a short screen too when a night is begun from the foot of the m
   expect not tab.overflows_horizontally(css("html"))
   tab.click("Switch on the flashlight")
   wait(800ms)
-  expect is_playable(tab, width, height)
+  expect fits_the_walk(tab, Screen { width, height })
 }
 
 test "no notice or tooltip is over the field while the flashlight is on" {

@@ -4,6 +4,7 @@ import ../helpers {
   stars_earned, wait_for_the_beam, wait_for_the_dark, wait_for_the_questions, walk,
 }
 import ../rules/pitching { pitch }
+import ../screens { Screen, misfits, notices }
 
 with test_tabs
 
@@ -61,14 +62,13 @@ test "the wait ends within a second even if F is pressed as the beam comes on" {
 }
 
 // The field and the button are wholly on the screen, with nothing over the button.
-fn is_all_in_view(tab: BrowserTab, width: Int, height: Int) -> Bool {
+fn fits_the_sweep(tab: BrowserTab, screen: Screen) -> Bool {
   button = tab.bounding_box(enough)
-  others = tab.bounding_boxes(css("#field, .allowance :is(h2, p), .pips, .step-high"))
-    + if tab.is_visible(role(:alert)) { tab.bounding_boxes(role(:alert)) } else { [] }
+  others =
+    tab.bounding_boxes(css("#field, .allowance :is(h2, p), .pips, .step-high")) + notices(tab)
   boxes = [tab.bounding_box(css(canvas)), button]
   min(button.width, button.height) >= 44.0
-    and boxes.all(box => box.x >= 0.0 and box.x + box.width <= F64(width))
-    and boxes.all(box => box.y >= 0.0 and box.y + box.height <= F64(height))
+    and boxes.all(box => screen.holds(box))
     and not others.any(box => box.overlaps(button))
     and not tab.overflows_horizontally(css("html, .seen-enough"))
 }
@@ -78,7 +78,7 @@ test "the button ends the wait on the smallest screens, and pressing on there sp
   (width, height) = each((320, 480), (480, 300))
   tab = open_in_the_light(5700ms)
   tab.resize(width, height)
-  expect is_all_in_view(tab, width, height)
+  expect fits_the_sweep(tab, Screen { width, height })
   big_button = tab.bounding_box("Step high")
   tab.click(enough)
   for _ in 0..10 {
@@ -98,16 +98,7 @@ test "the field and the button are on any screen from 320 by 480, either way up"
   tab = open_at("/?night=wednesday&pitch=1")
   tab.press("f")
   wait_for_the_beam(tab)
-  var cut_off = List<(Int, Int)>()
-  for width in [320, 375, 480, 568, 640, 667, 768, 844, 1920] {
-    for height in [300, 360, 480, 553, 640, 1080] {
-      if width < 480 and height < 480 { continue }
-      tab.resize(width, height)
-      if not is_all_in_view(tab, width, height) { cut_off.push((width, height)) }
-    }
-  }
-
-  expect cut_off == []
+  expect misfits(tab, fits_the_sweep) == []
 }
 
 test "they're in view too on a later night, with a notice that nothing can be saved" {
@@ -121,7 +112,7 @@ test "they're in view too on a later night, with a notice that nothing can be sa
   sleep_until_morning(tab)
   tab.click("Switch on the flashlight")
   wait_for_the_beam(tab)
-  expect tab.is_visible(role(:alert)) and is_all_in_view(tab, width, height)
+  expect tab.is_visible(role(:alert)) and fits_the_sweep(tab, Screen { width, height })
 
   // Last night's press doesn't count for this one.
   expect 7500ms <= time_until_dark(tab) <= 7900ms

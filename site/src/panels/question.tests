@@ -5,6 +5,7 @@ import ../helpers {
 }
 import ../rules/geometry { Point, Segment }
 import ../rules/pitching { pitch }
+import ../screens { Screen, misfits, notices }
 
 with test_tabs
 
@@ -225,29 +226,18 @@ test "whichever button the mouse has been on, and wherever the focus was, Enter 
 }
 
 // The field, the question and both buttons are wholly on the screen, with no notice over them.
-fn is_all_in_view(tab: BrowserTab, width: Int, height: Int) -> Bool {
+fn fits_the_question(tab: BrowserTab, screen: Screen) -> Bool {
   boxes = tab.bounding_boxes(css("#field, h2, .replies button"))
-  notices = if tab.is_visible(role(:alert)) { tab.bounding_boxes(role(:alert)) } else { [] }
   boxes.size == 4
-    and boxes.all(box => box.x >= 0.0 and box.x + box.width <= F64(width))
-    and boxes.all(box => box.y >= 0.0 and box.y + box.height <= F64(height))
-    and not boxes.any(box => notices.any(notice => notice.overlaps(box)))
+    and boxes.all(box => screen.holds(box))
+    and not notices(tab).any(notice => boxes.any(box => notice.overlaps(box)))
     and not tab.overflows_horizontally(css("html, .replies button"))
 }
 
 test "the field and both buttons are on any screen from 320 by 480, either way up" {
   set_time_limit(120s)
   tab = open_at_the_questions(monday)
-  var cut_off = List<(Int, Int)>()
-  for width in [320, 375, 480, 568, 640, 667, 768, 844, 1920] {
-    for height in [300, 360, 480, 553, 640, 1080] {
-      if width < 480 and height < 480 { continue }
-      tab.resize(width, height)
-      if not is_all_in_view(tab, width, height) { cut_off.push((width, height)) }
-    }
-  }
-
-  expect cut_off == []
+  expect misfits(tab, fits_the_question) == []
 }
 
 test "they're on a short screen too after scrolling down to give up" {
@@ -256,7 +246,7 @@ test "they're on a short screen too after scrolling down to give up" {
   tab = open_in_the_dark(saturday)
   tab.resize(width, height)
   give_up(tab)
-  expect is_all_in_view(tab, width, height)
+  expect fits_the_question(tab, Screen { width, height })
 }
 
 test "the notice that the stars couldn't be saved hides none of them" {
@@ -269,7 +259,7 @@ test "the notice that the stars couldn't be saved hides none of them" {
   expect tab.is_visible(role(:alert))
   for (width, height) in [(1280, 800), (480, 300), (844, 300), (320, 480)] {
     tab.resize(width, height)
-    expect is_all_in_view(tab, width, height)
+    expect fits_the_question(tab, Screen { width, height })
   }
 }
 
