@@ -1,15 +1,12 @@
 import ./compass { Direction }
 import ./geometry { line }
 import ./layout { Layout, Rope, small_field }
-import ./nights { Night }
 import ./piles { piles_of }
 import ./pitching { pitch }
-import ./verdict { stars_for }
 import ./walk { east, go, north, south, west }
-import ./wording { creep_tag, high_step_tag }
 
 // Walks east for 36 strides, to bed, and steps high after each of these numbers of strides.
-fn straight_home(high_steps: [Int]) -> Walk {
+pub fn straight_home(high_steps: [Int]) -> Walk {
   var walk = Walk(small_field(), 5)
   for n in 0..36 {
     if high_steps.has(n) { expect walk.step_high() }
@@ -18,8 +15,6 @@ fn straight_home(high_steps: [Int]) -> Walk {
 
   walk
 }
-
-fn stars_of(walk: Walk) -> Int { stars_for(walk, review(walk)) }
 
 fn creeps_of(morning: Review) -> List<Int> {
   morning.high_steps.filter_map(step => step.guess?.creep)
@@ -38,22 +33,6 @@ test "a high step that comes early is needless, and is measured against the rope
 test "a high step that's far from any rope is neither early nor late" {
   morning = review(straight_home([27]))
   expect morning.needless_count() == 1 and creeps_of(morning) == []
-}
-
-test "a needless high step's tag says so, then says if it was early or late, and is never spot on" {
-  (is_needless, creep, tag) = each<(Bool, Int?, Text?)>(
-    (true, some(21), some("needless, 21 cm early")),
-    (true, some(-21), some("needless, 21 cm late")),
-    (true, some(20), some("needless")),
-    (true, some(-20), some("needless")),
-    (true, none, some("needless")),
-    (false, some(-21), some("21 cm late")),
-    (false, some(20), some("spot on")),
-    (false, none, none),
-  )
-  step = review(straight_home([4])).high_steps[0]
-  guess = creep.map(it => Guess { ..(step.guess else panic("it cleared a rope")), creep: it })
-  expect high_step_tag(HighStep { ..step, is_needless, guess }) == tag
 }
 
 test "a high step is a guess at a rope that's up to 2 m before or after it, and no further" {
@@ -105,20 +84,6 @@ test "passing a peg is a near miss within 30 cm, unless the knees were up" {
   }
 }
 
-test "stars are for getting home, in silence, with no high step wasted" {
-  expect stars_of(Walk(small_field(), 1)) == 0
-  expect stars_of(straight_home([4])) == 1
-  expect stars_of(straight_home([4, 10, 18])) == 2
-  expect stars_of(straight_home([4, 18])) == 3
-}
-
-test "three stars can be had on every campsite" (night: Night, seed: Int) {
-  expect stars_of(pitch(night, seed).solution) == 3
-}
-
-// This campsite has a tight spot that a search could get through by stepping high over nothing.
-expect stars_of(pitch(:saturday, 748).solution) == 3
-
 test "30 strides across Saturday's field are two trips at each of two knots, and one more" {
   var walk = pitch(:saturday, 77).begin_walk()
   go(edit walk, east, 30)
@@ -134,7 +99,7 @@ test "on Monday's field, one trip lies between a high step that's early and one 
 
   go(edit walk, east, 4)
   expect piles_of(review(walk).trips.map(trip => trip.point)).map(pile => pile.count) == [1]
-  expect creeps_of(review(walk)).map(creep_tag) == ["113 cm early", "28 cm late"]
+  expect creeps_of(review(walk)) == [113, -28]
 }
 
 // The rest of this file is a slow model of the morning, written from README.md.

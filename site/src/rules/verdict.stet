@@ -60,14 +60,3 @@ pub proof fn good_answers_stay_put(errors: [Int]) {
 
   sum_bounds(errors, error => error, -20, 20)
 }
-
-expect reading_of([2, -1020, 3]) == Reading { lean: -338, miss: 342 }
-expect reading_of([20, 21])?.lean == 21 and reading_of([-20, -21])?.lean == -21
-expect drift_of([]) == :unknown
-expect drift_of([20]) == :steady and drift_of([-20]) == :steady
-expect drift_of([20, 20, 21]) == :steady
-expect drift_of([80, -15]) == :closer
-expect drift_of([21]) == :closer and drift_of([-21]) == :further
-expect drift_of([39, -39]) == :steady and drift_of([40, -40]) == :scattered
-expect drift_of([90, -80]) == :scattered
-expect drift_of([160, -110]) == :closer

@@ -105,17 +105,3 @@ pub fn habit(errors: [Int]) -> Text? {
   reading = try reading_of(errors)
   "Your last {errors.size} answers were {summary(reading)}."
 }
-
-expect habit([90, 90]) is none
-
-expect habit([-30, -60, 0])
-  == "Your last 3 answers were 30 cm off on average, and leaned 30 cm further."
-
-expect habit([-70, 70, 0])
-  == "Your last 3 answers were 47 cm off on average, and leaned neither way."
-
-expect memory_story([-70, 70]) == "You were 70 cm off on average, and leaned neither way."
-expect listed([]) == "nobody" and listed(["Olaf"]) == "Olaf"
-expect listed(["Olaf", "Dev twice", "Yuki"]) == "Olaf, Dev twice and Yuki"
-expect [21, -21, 20, -20].map(error_tag) == ["21 cm closer", "21 cm further", "spot on", "spot on"]
-expect [113, -28, 20].map(creep_tag) == ["113 cm early", "28 cm late", "spot on"]
