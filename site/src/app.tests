@@ -10,7 +10,6 @@ with test_tabs
 fn left(tab: BrowserTab) -> List<Text> { tab.texts(css("#high-steps-left")) }
 
 test "Space starts the night, and isn't spent on a high step while the light is on" {
-  set_time_limit(120s)
   tab = open_at(monday)
   tab.press("space")
   wait(2s)
@@ -20,7 +19,6 @@ test "Space starts the night, and isn't spent on a high step while the light is 
 }
 
 test "holding Space, or pressing it twice, costs one high step" {
-  set_time_limit(120s)
   tab = open_in_the_dark(monday)
   tab.press("space")
   tab.key_down("space")
@@ -31,7 +29,6 @@ test "holding Space, or pressing it twice, costs one high step" {
 }
 
 test "the button costs one high step however long it's held, and they run out" {
-  set_time_limit(120s)
   tab = open_in_the_dark(monday)
   tab.hover("Step high")
   tab.pointer_down()
@@ -48,14 +45,12 @@ test "the button costs one high step however long it's held, and they run out" {
 }
 
 test "a right click on the button spends no high step" {
-  set_time_limit(120s)
   tab = open_in_the_dark(monday)
   tab.right_click("Step high")
   expect left(tab) == ["3 high steps left"]
 }
 
 test "a right click does nothing on any of the night’s controls" {
-  set_time_limit(120s)
   tab = open_in_the_dark(monday)
   before = tab.screen()
   for target in [
@@ -74,7 +69,6 @@ test "a right click does nothing on any of the night’s controls" {
 }
 
 test "each stumble wakes the rope's owner, and a high step wakes nobody" {
-  set_time_limit(120s)
   tab = open_in_the_dark(monday)
   walk(tab, "right", 17)
   expect tab.texts(css(".awake")) == []
@@ -91,7 +85,6 @@ test "each stumble wakes the rope's owner, and a high step wakes nobody" {
 }
 
 test "the hedge stops the camper, and wakes nobody" {
-  set_time_limit(120s)
   tab = open_in_the_dark(monday)
   walk(tab, "left", 3)
   expect tab.is_visible("Prickles. That’s the hedge.") and tab.count(css(".awake")) == 0
@@ -107,7 +100,6 @@ test "the sound can be turned off by its button or by M, and stays off" {
 }
 
 test "Space steps high even when another button has the focus" {
-  set_time_limit(120s)
   tab = open_in_the_dark(monday)
   tab.click("Turn the sound off")
   tab.press("space")
@@ -115,14 +107,12 @@ test "Space steps high even when another button has the focus" {
 }
 
 test "Space steps high while Shift is down" {
-  set_time_limit(120s)
   tab = open_in_the_dark(monday)
   tab.press("shift+space")
   expect left(tab) == ["2 high steps left"]
 }
 
 test "whatever else is held, Space steps high if the arrow keys walk" {
-  set_time_limit(120s)
   modifier = each("shift", "ctrl", "alt", "meta")
   tab = open_in_the_dark(monday)
   tab.focus("Turn the sound off")
@@ -135,7 +125,6 @@ test "whatever else is held, Space steps high if the arrow keys walk" {
 }
 
 test "on a phone, one finger steers while another steps high, and everything fits" {
-  set_time_limit(120s)
   tab = open_blank_tab()
   tab.add_touch_screen()
   tab.resize(360, 640)
@@ -165,7 +154,6 @@ test "on a phone, one finger steers while another steps high, and everything fit
 }
 
 test "on a small phone that's held sideways, the big button is on the screen" {
-  set_time_limit(120s)
   tab = open_at(monday)
   tab.resize(640, 360)
   tab.click("Switch on the flashlight")
@@ -185,15 +173,12 @@ fn fits_the_walk(tab: BrowserTab, screen: Screen) -> Bool {
 }
 
 test "the field and the big button are on any screen from 320 by 480, either way up" {
-  set_time_limit(120s)
-
   // Friday has the most high steps to show.
   tab = open_in_the_dark("/?night=friday&pitch=1")
   expect misfits(tab, fits_the_walk) == []
 }
 
 test "they're on a short screen too when a night is begun from the foot of the morning's report" {
-  set_time_limit(120s)
   (width, height) = each((480, 300), (844, 300), (320, 480))
   tab = open_in_the_dark("/?night=sunday&pitch=5")
   tab.resize(width, height)
@@ -205,7 +190,6 @@ test "they're on a short screen too when a night is begun from the foot of the m
 }
 
 test "no notice or tooltip is over the field while the flashlight is on" {
-  set_time_limit(120s)
   (width, height) = each((480, 300), (844, 390), (320, 480))
   tab = open_in_the_dark(monday)
   tab.resize(width, height)
@@ -224,13 +208,9 @@ test "no notice or tooltip is over the field while the flashlight is on" {
   expect not is_over_the_field(tab, role(:alert))
 }
 
-test "no amount of clicking about breaks the page" {
-  set_time_limit(120s)
-  open_in_the_dark(monday).run_random_steps(40)
-}
+test "no amount of clicking about breaks the page" { open_in_the_dark(monday).run_random_steps(40) }
 
 test "F switches on the flashlight for a new night, but there's no second look in the dark" {
-  set_time_limit(120s)
   tab = open_in_the_dark(monday)
   tab.press("space")
   tab.press("f")

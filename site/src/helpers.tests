@@ -1,4 +1,8 @@
 // Ways for a page test to play, and to look at the canvas.
+//
+// A run of a test gets 30 s, which is plenty for a night. One that takes about 10 s or more asks
+// for longer, in case the machine is slow, and says why. Stet takes `set_time_limit` only in the
+// test itself, so no helper can do that for it.
 import test_tabs { BrowserTab, TestColor, becomes_true, css, open_tab, wait }
 import ./rules/geometry { Point }
 import ./rules/layout { field_width }

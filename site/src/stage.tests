@@ -28,7 +28,7 @@ test "the canvas is the 16 m by 12.8 m that the ropes are proved to be inside" {
 }
 
 test "the fastest sweep shows every rope from end to end, and then the dark hides them all" {
-  set_time_limit(120s)
+  set_time_limit(120s)  // It reads every rope all through a sweep.
   ropes = pitch(:sunday, 5).solution.layout.ropes
   points = ropes.flat_map(rope => [0.1, 0.5, 1.0].map(share => rope.line.at(share)))
   tab = open_at("/?night=sunday&pitch=5")
@@ -46,7 +46,6 @@ test "the fastest sweep shows every rope from end to end, and then the dark hide
 }
 
 test "the sweep waits while the tab is hidden" {
-  set_time_limit(120s)
   tab = open_at(monday)
   tab.click("Switch on the flashlight")
   wait(4300ms)
@@ -62,7 +61,6 @@ test "the sweep waits while the tab is hidden" {
 }
 
 test "the feet go where the keys send them, and leave no trail in the dark" {
-  set_time_limit(120s)
   tab = open_in_the_dark(monday)
   expect has_foot_at(tab, 120, 732)
   walk(tab, "w", 3)
@@ -72,7 +70,6 @@ test "the feet go where the keys send them, and leave no trail in the dark" {
 }
 
 test "the camper walks to a pointer that's held down, and stops when the touch is interrupted" {
-  set_time_limit(120s)
   tab = open_in_the_dark(monday)
   scale = scale_of(tab)
   tab.point_at(css(canvas), 420.0 * scale, 732.0 * scale)
@@ -91,7 +88,6 @@ test "the camper walks to a pointer that's held down, and stops when the touch i
 }
 
 test "a second finger that brushes the field doesn't stop the camper" {
-  set_time_limit(120s)
   tab = open_in_the_dark(monday)
   scale = scale_of(tab)
   tab.finger_down(css(canvas), 420.0 * scale, 732.0 * scale)
@@ -103,7 +99,6 @@ test "a second finger that brushes the field doesn't stop the camper" {
 }
 
 test "whichever of two fingers moves or lifts, the camper heads for the latest that's still down" {
-  set_time_limit(120s)
   (moved, lifted, goal) = each(
     (1, none, 300),
     (2, none, 360),
@@ -123,7 +118,6 @@ test "whichever of two fingers moves or lifts, the camper heads for the latest t
 }
 
 test "a key that's held when the window is left doesn't keep the camper walking" {
-  set_time_limit(120s)
   tab = open_in_the_dark(monday)
   tab.key_down("right")
   wait(200ms)

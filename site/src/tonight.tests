@@ -26,7 +26,6 @@ fn meddle(tab: BrowserTab) {
 }
 
 test "nothing that's done to the page during a night changes its field, or forgets its walk" {
-  set_time_limit(120s)
   tab = open_at(monday)
   tab.click("Switch on the flashlight")
   wait(2s)

@@ -40,7 +40,6 @@ fn painted(tab: BrowserTab, points: [(Int, Int)]) -> List<Text> {
 }
 
 test "the map shows each answered line, with its mark and its real spot" with test_tabs {
-  set_time_limit(120s)
   tab = open_at_the_questions(saturday)
   answer(tab, [240, 510])
   mark(tab, 400)
@@ -52,7 +51,7 @@ test "the map shows each answered line, with its mark and its real spot" with te
 }
 
 test "the answers replace the walk's marks, and each switch turns the other off" with test_tabs {
-  set_time_limit(120s)
+  set_time_limit(120s)  // It plays two nights.
   (memory, route) = ("Show what I remembered", "Show a clean route")
   tab = open_in_the_dark(saturday)
   stagger_east(tab, 30)

@@ -61,7 +61,7 @@ fn watch_the_sweep(tab: BrowserTab, night: Night, layout: Layout) {
 }
 
 test "on every night, the painted beam is the one that's proved, and it shows every rope" {
-  set_time_limit(240s)
+  set_time_limit(240s)  // It reads pixels in every frame of a sweep.
   night = each(Night.all)
   seed = 100 + Int(night)
   watch_the_sweep(
@@ -72,7 +72,7 @@ test "on every night, the painted beam is the one that's proved, and it shows ev
 }
 
 test "a player who has seen enough at once is still shown every rope, however slow the screen" {
-  set_time_limit(120s)
+  set_time_limit(120s)  // It reads every rope in every frame.
   rate = each(2, 10, 25)
   ropes = pitch(:sunday, 5).solution.layout.ropes
   points = ropes.flat_map(rope => [0.05, 0.5, 1.0].map(share => rope.line.at(share)))

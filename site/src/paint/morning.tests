@@ -13,7 +13,7 @@ fn is_painted(tab: BrowserTab, x: Int, y: Int, color: (Int, Int, Int)) -> Bool {
 }
 
 test "the morning's map marks each thing where it happened" {
-  set_time_limit(120s)
+  set_time_limit(120s)  // It walks 49 strides, and replays them.
   tab = open_in_the_dark(monday)
   blunder_home(tab)
   footprint = (39, 64, 31)
@@ -44,7 +44,6 @@ fn sleep_here(tab: BrowserTab) {
 }
 
 test "a trip is on the map even if the camper lay down right after it" {
-  set_time_limit(120s)
   tab = open_in_the_dark(monday)
   walk(tab, "right", 18)
   sleep_here(tab)
@@ -52,8 +51,6 @@ test "a trip is on the map even if the camper lay down right after it" {
 }
 
 test "no other kind of mark is hidden by the camper who lay down on it" {
-  set_time_limit(120s)
-
   // These end at a near miss, a needless high step, a good one, and a remembered rope's tie.
   (low, high, x, color) = each(
     (17, 0, 608, (255, 140, 26)),
@@ -76,7 +73,6 @@ fn has_number_at(tab: BrowserTab, x: Int, y: Int) -> Bool {
 }
 
 test "two trips at one knot have a larger burst with a number on it, and a lone trip doesn't" {
-  set_time_limit(120s)
   tab = open_in_the_dark(saturday)
   stagger_east(tab, 30)
   sleep_here(tab)
@@ -87,7 +83,6 @@ test "two trips at one knot have a larger burst with a number on it, and a lone 
 }
 
 test "each high step of the clean route has a number, and two that are end to end are parted" {
-  set_time_limit(120s)
   tab = open_in_the_dark(saturday)
   sleep_here(tab)
   tab.click("Show a clean route")

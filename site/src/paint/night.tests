@@ -28,7 +28,6 @@ fn glimpses(tab: BrowserTab, camper: Point, frames: Int) -> List<Point> {
 }
 
 test "nothing shows before the light comes on" {
-  set_time_limit(120s)
   tab = open_at(monday)
   tab.click("Switch on the flashlight")
   expect glimpses(tab, field.start, 7) == []
@@ -37,7 +36,6 @@ test "nothing shows before the light comes on" {
 }
 
 test "the dark hides the field while the camper stands, leans, strides, bumps and lies down" {
-  set_time_limit(120s)
   tab = open_in_the_dark(monday)
   expect glimpses(tab, field.start, 2) == []
   tab.key_down("left")
@@ -55,7 +53,6 @@ test "the dark hides the field while the camper stands, leans, strides, bumps an
 }
 
 test "the dark hides the field all through a stumble and a high step" {
-  set_time_limit(120s)
   tab = open_in_the_dark(monday)
   walk(tab, "right", 17)
   tab.press("right")
@@ -68,7 +65,6 @@ test "the dark hides the field all through a stumble and a high step" {
 }
 
 test "a rope that's right by the camper's feet is as dark as the rest" {
-  set_time_limit(120s)
   tab = open_in_the_dark(monday)
   walk(tab, "right", 16)
   near = field.ropes

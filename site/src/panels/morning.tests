@@ -10,7 +10,7 @@ import ../rules/steering { keys_for }
 with test_tabs
 
 test "the report adds up a blundering walk" {
-  set_time_limit(120s)
+  set_time_limit(120s)  // It walks 49 strides, and replays them.
   tab = open_in_the_dark(monday)
   blunder_home(tab)
   expect tab.texts(css("h2")) == ["Home, but not quietly"] and stars_earned(tab) == "1 of 3 stars"
@@ -26,7 +26,6 @@ test "the report adds up a blundering walk" {
 }
 
 test "a camper who gives up gets a report too, and can see the route that they missed" {
-  set_time_limit(120s)
   tab = open_in_the_dark(monday)
   walk(tab, "right", 18)
   for key in ["left", "right", "right", "right"] {
@@ -55,7 +54,6 @@ test "a camper who gives up gets a report too, and can see the route that they m
 }
 
 test "the keys can follow the verified route on the hardest night, and a late Space does no harm" {
-  set_time_limit(120s)
   solution = pitch(:sunday, 5).solution
   tab = open_in_the_dark("/?night=sunday&pitch=5")
   for n, stride in solution.strides {
@@ -72,7 +70,6 @@ test "the keys can follow the verified route on the hardest night, and a late Sp
 }
 
 test "each morning begins with the player's own walk, and not the route" {
-  set_time_limit(120s)
   tab = open_at(monday)
   for _ in 0..2 {
     tab.press("f")
@@ -94,7 +91,6 @@ fn dots(tab: BrowserTab) -> List<Text> {
 }
 
 test "marks that all fall short mean that things crept closer" {
-  set_time_limit(120s)
   tab = open_at_the_questions(saturday)
   answer(tab, [260, 330, 100])
   expect memory(tab) == [
@@ -106,7 +102,6 @@ test "marks that all fall short mean that things crept closer" {
 }
 
 test "a mark that's right on a peg is spot on" {
-  set_time_limit(120s)
   tab = open_at_the_questions("/?night=tuesday&pitch=505873")
   answer(tab, [480])
   tab.press("escape")
@@ -118,7 +113,6 @@ test "a mark that's right on a peg is spot on" {
 }
 
 test "the edge of a peg counts, and the grass beside it doesn't" {
-  set_time_limit(120s)
   (seed, marks, second) = each((896, [620, 530], "spot on"), (2424, [630, 580], "201 cm closer"))
   tab = open_at_the_questions("/?night=monday&pitch={seed}")
   answer(tab, marks)
@@ -127,7 +121,7 @@ test "the edge of a peg counts, and the grass beside it doesn't" {
 }
 
 test "good marks mean that things stayed put, wherever the camper walked" {
-  set_time_limit(120s)
+  set_time_limit(120s)  // It waits out each of 30 strides.
   tab = open_in_the_dark(saturday)
   stagger_east(tab, each(0, 30))
   give_up(tab)
@@ -140,7 +134,6 @@ test "good marks mean that things stayed put, wherever the camper walked" {
 }
 
 test "errors that cancel mean that things wandered, and a mark that's skipped doesn't count" {
-  set_time_limit(120s)
   tab = open_at_the_questions(saturday)
   tab.press("enter")
   answer(tab, [240, 510])
@@ -155,7 +148,6 @@ test "errors that cancel mean that things wandered, and a mark that's skipped do
 }
 
 test "an error of over 10 m stays on the gauge, and is kept in full" {
-  set_time_limit(120s)
   tab = open_at_the_questions(saturday)
   answer(tab, [340])
   point_at(tab, 1590, 300)
@@ -179,7 +171,7 @@ test "an error of over 10 m stays on the gauge, and is kept in full" {
 }
 
 test "an old logbook keeps its stars, and the habit begins afresh with the answers" {
-  set_time_limit(120s)
+  set_time_limit(120s)  // It plays two nights.
   tab = open_at("/")
   tab.store(:local, "logbook", `{"best":{"monday":3},"creeps":[90,90,90]}`)
   tab.store(:local, "muted", "true")
@@ -200,7 +192,6 @@ test "an old logbook keeps its stars, and the habit begins afresh with the answe
 }
 
 test "a habit whose errors cancel leans neither way" {
-  set_time_limit(120s)
   tab = open_at_the_questions(saturday)
   tab.store(:local, "logbook", `{"best":{},"errors":[-82,-80,-40]}`)
   answer(tab, [260, 330, 100])
@@ -211,7 +202,7 @@ test "a habit whose errors cancel leans neither way" {
 }
 
 test "two tabs that are asked at the same time both keep their answers" {
-  set_time_limit(120s)
+  set_time_limit(120s)  // It keeps two tabs painting.
   (one, other) = (open_at_the_questions(saturday), open_at_the_questions(saturday))
   answer(one, [260, 330])
   answer(other, [340, 410, 140])

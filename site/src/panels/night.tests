@@ -34,7 +34,7 @@ fn has_every_high_step(tab: BrowserTab) -> Bool {
 }
 
 test "F ends the wait, and the walk, the questions and the stars are as they would have been" {
-  set_time_limit(120s)
+  set_time_limit(120s)  // It keeps two tabs painting.
   hurried = open_in_the_light(5700ms)
   hurried.press("f")
   expect time_until_dark(hurried) <= 1s and has_every_high_step(hurried)
@@ -52,7 +52,6 @@ test "F ends the wait, and the walk, the questions and the stars are as they wou
 }
 
 test "the wait ends within a second even if F is pressed as the beam comes on" {
-  set_time_limit(120s)
   tab = open_at(monday)
   tab.set_frame_rate(each(12, 60))
   tab.press("f")
@@ -74,7 +73,6 @@ fn fits_the_sweep(tab: BrowserTab, screen: Screen) -> Bool {
 }
 
 test "the button ends the wait on the smallest screens, and pressing on there spends nothing" {
-  set_time_limit(120s)
   (width, height) = each((320, 480), (480, 300))
   tab = open_in_the_light(5700ms)
   tab.resize(width, height)
@@ -92,8 +90,6 @@ test "the button ends the wait on the smallest screens, and pressing on there sp
 }
 
 test "the field and the button are on any screen from 320 by 480, either way up" {
-  set_time_limit(120s)
-
   // Wednesday has the longest name, which the button is beside.
   tab = open_at("/?night=wednesday&pitch=1")
   tab.press("f")
@@ -102,7 +98,7 @@ test "the field and the button are on any screen from 320 by 480, either way up"
 }
 
 test "they're in view too on a later night, with a notice that nothing can be saved" {
-  set_time_limit(120s)
+  set_time_limit(120s)  // It plays two nights.
   (width, height) = each((320, 480), (480, 300))
   tab = open_in_the_light(1s)
   tab.resize(width, height)
@@ -119,7 +115,7 @@ test "they're in view too on a later night, with a notice that nothing can be sa
 }
 
 test "a second F changes nothing, and one in the dark shows nothing" {
-  set_time_limit(120s)
+  set_time_limit(120s)  // It keeps two tabs painting.
   pressed_at = each(1s, 5700ms)
   once = open_in_the_light(pressed_at)
   once.press("f")
@@ -142,7 +138,6 @@ test "a second F changes nothing, and one in the dark shows nothing" {
 type Mispress = held_key | early_key | early_click | right_click
 
 test "an F that's held or too early doesn't end the wait, and nor does a right click" {
-  set_time_limit(120s)
   mispress = each(Mispress.all)
   tab = open_at(monday)
   tab.key_down("f")
@@ -167,7 +162,6 @@ test "an F that's held or too early doesn't end the wait, and nor does a right c
 }
 
 test "F ends the flickering too" {
-  set_time_limit(120s)
   tab = open_in_the_light(7300ms)
   expect tab.texts(css(".caption")) == ["No, no, no…"] and tab.is_enabled(enough)
   tab.press("f")
@@ -175,7 +169,6 @@ test "F ends the flickering too" {
 }
 
 test "Enter presses the button, and the keys still work once it has gone" {
-  set_time_limit(120s)
   tab = open_in_the_light(1s)
   tab.press_in(enough, "enter")
   expect time_until_dark(tab) <= 1s and has_every_high_step(tab)
@@ -185,7 +178,6 @@ test "Enter presses the button, and the keys still work once it has gone" {
 }
 
 test "a second finger can press the button while the first waits on the field" {
-  set_time_limit(120s)
   tab = open_in_the_light(1s)
   tab.finger_down(css(canvas), 20.0, 20.0)
   tab.finger_down(enough, 20.0, 20.0, finger: 2)

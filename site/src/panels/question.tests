@@ -17,7 +17,6 @@ const no_mark = "Press on the field, or use Left and Right."
 fn shown(tab: BrowserTab) -> List<Text> { tab.texts(css(".caption, #mark")) }
 
 test "the three questions come one at a time, and each waits for a mark to be confirmed" {
-  set_time_limit(120s)
   tab = open_at_the_questions(saturday)
   expect tab.texts(css("h2")) == ["Where's the first rope or tent on this line?"]
   for key in ["enter", "up", "s"] { tab.press(key) }
@@ -39,7 +38,6 @@ test "the three questions come one at a time, and each waits for a mark to be co
 }
 
 test "Escape ends the questions, and does nothing before them" {
-  set_time_limit(120s)
   tab = open_in_the_dark(monday)
   tab.click("Give up and sleep on the grass")
   tab.press("escape")
@@ -49,7 +47,6 @@ test "Escape ends the questions, and does nothing before them" {
 }
 
 test "the field is black but for the start, the line that's asked about and the mark" {
-  set_time_limit(120s)
   field = pitch(:monday, 3).solution.layout
   lines = [50, 732, 1230].map(y => Segment { from: field.start, to: Point { x: 1550, y } })
   feet = [Point { x: 1354, y: 744 }, Point { x: 1324, y: 720 }]
@@ -80,7 +77,6 @@ test "the field is black but for the start, the line that's asked about and the 
 }
 
 test "the page says the same during the questions, whatever the field" {
-  set_time_limit(120s)
   screens = [monday, saturday].map(address => {
     tab = open_at_the_questions(address)
     answer(tab, [340])
@@ -92,7 +88,6 @@ test "the page says the same during the questions, whatever the field" {
 }
 
 test "pressing or dragging puts the mark at the line's nearest point, and hovering doesn't" {
-  set_time_limit(120s)
   tab = open_at_the_questions(saturday)
   answer(tab, [400])
   point_at(tab, 500, 300)
@@ -113,7 +108,6 @@ test "pressing or dragging puts the mark at the line's nearest point, and hoveri
 }
 
 test "a key that's held from the walk makes no mark, and the stars don't wait for an answer" {
-  set_time_limit(120s)
   tab = open_in_the_dark(monday)
   walk(tab, "right", 16)
   tab.press("space")
@@ -132,7 +126,6 @@ test "a key that's held from the walk makes no mark, and the stars don't wait fo
 }
 
 test "an arrow key repeats while it's held, and Enter doesn't" {
-  set_time_limit(120s)
   tab = open_at_the_questions(monday)
   tab.key_down("enter")
   tab.key_down("right")
@@ -146,7 +139,6 @@ test "an arrow key repeats while it's held, and Enter doesn't" {
 }
 
 test "a finger that's still down from the walk makes no mark, and a new one does" {
-  set_time_limit(120s)
   tab = open_in_the_dark(monday)
   scale = scale_of(tab)
   tab.finger_down(css(canvas), 1410.0 * scale, 732.0 * scale)
@@ -162,7 +154,6 @@ test "a finger that's still down from the walk makes no mark, and a new one does
 }
 
 test "Space presses no button, and Enter confirms unless the focus is on Skip to morning" {
-  set_time_limit(120s)
   tab = open_at_the_questions(monday)
   for (button, next) in [("Turn the sound off", second), ("That's where", third)] {
     mark(tab, 400)
@@ -195,7 +186,6 @@ fn tab_to_skip(tab: BrowserTab) {
 }
 
 test "Enter confirms after the mouse has been on Skip to morning, and skips after tabbing to it" {
-  set_time_limit(120s)
   tab = open_at_the_questions(monday)
   if each(true, false) {
     press_and_slide_off(tab, "Skip to morning")
@@ -212,7 +202,6 @@ test "Enter confirms after the mouse has been on Skip to morning, and skips afte
 }
 
 test "whichever button the mouse has been on, and wherever the focus was, Enter confirms" {
-  set_time_limit(120s)
   button = each("Skip to morning", "That's where", "Turn the sound off")
   is_right_click = each(false, true)
   tab = open_at_the_questions(saturday)
@@ -235,13 +224,11 @@ fn fits_the_question(tab: BrowserTab, screen: Screen) -> Bool {
 }
 
 test "the field and both buttons are on any screen from 320 by 480, either way up" {
-  set_time_limit(120s)
   tab = open_at_the_questions(monday)
   expect misfits(tab, fits_the_question) == []
 }
 
 test "they're on a short screen too after scrolling down to give up" {
-  set_time_limit(120s)
   (width, height) = each((480, 300), (320, 480))
   tab = open_in_the_dark(saturday)
   tab.resize(width, height)
@@ -250,7 +237,6 @@ test "they're on a short screen too after scrolling down to give up" {
 }
 
 test "the notice that the stars couldn't be saved hides none of them" {
-  set_time_limit(120s)
   tab = open_in_the_dark(monday)
   tab.set_storage_full(true)
   tab.key_down("right")
@@ -264,6 +250,5 @@ test "the notice that the stars couldn't be saved hides none of them" {
 }
 
 test "no amount of clicking about breaks the questions" {
-  set_time_limit(120s)
   open_at_the_questions(saturday).run_random_steps(40)
 }

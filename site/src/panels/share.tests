@@ -18,7 +18,6 @@ fn sleep_out(tab: BrowserTab) -> (List<Text>, Text) {
 }
 
 test "a link gives a friend the same field, once, and then they get new ones" {
-  set_time_limit(120s)
   tab = open_at("/")
   expect not tab.is_visible(invitation)
   tab.click("Thursday")
@@ -42,7 +41,6 @@ test "choosing another night puts the dare aside, and a broken link is just the 
 }
 
 test "the notice of a copied link doesn't hide the next night's ropes" {
-  set_time_limit(120s)
   tab = open_at(monday)
   tab.resize(568, 320)
   _ = sleep_out(tab)

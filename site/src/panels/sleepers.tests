@@ -10,7 +10,6 @@ fn faces(tab: BrowserTab) -> List<Text> {
 // Walking due east on this field, the 13th stride crosses both Olaf's rope and Marge's, and the
 // 41st crosses one of the camper's own and reaches bed.
 test "each trip is heard, opens a face's eyes and is in the morning's story, even the dog's" {
-  set_time_limit(120s)
   tab = open_in_the_dark("/?night=monday&pitch=603")
   walk(tab, "right", 12)
   expect tab.texts(css(".sleepers li")) == ["Biscuit", "Olaf", "Marge"]

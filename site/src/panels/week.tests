@@ -9,7 +9,6 @@ with test_tabs
 fn forecast(tab: BrowserTab) -> List<Text> { tab.texts(css("#forecast, #total-stars")) }
 
 test "getting home earns stars that outlast a reload, and moves on to the next night" {
-  set_time_limit(120s)
   tab = open_in_the_dark(monday)
   walk(tab, "right", 16)
   tab.press("space")
@@ -27,7 +26,6 @@ test "getting home earns stars that outlast a reload, and moves on to the next n
 }
 
 test "stars are saved by the stride that reaches bed, before there's time to say good night" {
-  set_time_limit(120s)
   tab = open_in_the_dark(monday)
   walk(tab, "right", 16)
   tab.press("space")
@@ -41,7 +39,6 @@ test "stars are saved by the stride that reaches bed, before there's time to say
 }
 
 test "giving up loses no stars, and offers the same night again" {
-  set_time_limit(120s)
   tab = open_at("/")
   tab.store(:local, "logbook", `{"best": {"monday": 2, "sunday": 1}, "errors": [60, 10, 50]}`)
   tab.click("Sunday")
@@ -62,7 +59,6 @@ test "a logbook that can't be read counts as an empty one" {
 }
 
 test "a night that ends on the grass isn't moved on from" {
-  set_time_limit(120s)
   tab = open_in_the_dark(monday)
   sleep_until_morning(tab)
   expect forecast(tab) == ["Monday: 3 tents, 7 s of light", "0 of 21 stars"]
