@@ -9,10 +9,10 @@ import {
 
 const withReader = (play) => withTab((tab) => tab.inject("reader.js").then(() => play(tab)));
 
-async function mapOf(tab, field, moves) {
+async function mapOf(tab, field, moves, marks = []) {
   await openInTheDark(tab, field);
   await walk(tab, moves);
-  await goToTheMorning(tab);
+  await goToTheMorning(tab, marks);
 
   // The finished map is painted again only after something else has been.
   await click(tab, "Show a clean route");
@@ -43,6 +43,30 @@ test("three near misses at one spot have one ring, which says 3", withReader(asy
   const map = await mapOf(tab, monday, "17E 3W 3E 3W 3E 3W");
   assert.deepEqual(await texts(tab, ".tally .near-miss"), ["3 near misses"]);
   assert.deepEqual([map.rings.length, wordsLike(/^\d+$/, map)], [1, ["3"]]);
+}));
+
+const placesOf = (pattern, map) => map.words
+  .filter((it) => pattern.test(it.text))
+  .map((it) => [it.text, ...it.middle]);
+
+test("on a crowded map, each tag, number and answer has its place", withReader(async (tab) => {
+  const moves = "13E 2W 2E 2W 2E 2W 2E 2E ^ 5E ^ 10E";
+  const map = await mapOf(tab, "/?night=saturday&pitch=77", moves, [260, 330, 100]);
+  assert.deepEqual(await texts(tab, ".tally :is(.trip, .near-miss)"), ["3 trips", "7 near misses"]);
+  assert.deepEqual(placesOf(/You|needless|spot on|cm|^\d+$/, map), [
+    ["You, zzz", 1100, 741],
+    ["spot on", 630, 726],
+    ["needless, 134 cm late", 860, 941],
+    ["2", 537, 841],
+    ["6", 520, 775],
+  ]);
+
+  await click(tab, "Show what I remembered");
+  assert.deepEqual(placesOf(/cm/, await tab.run(() => readNextFrame())), [
+    ["82 cm closer", 260, 496],
+    ["80 cm closer", 902, 671],
+    ["40 cm closer", 260, 1103],
+  ]);
 }));
 
 // A good part of the mark shows, and it isn't on top of another of its kind.

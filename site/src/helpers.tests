@@ -74,9 +74,9 @@ pub fn walk(tab: BrowserTab, key: Str, strides: Int) {
 }
 
 // This waits long enough for a stumble after each stride.
-pub fn stagger_east(tab: BrowserTab, strides: Int) {
+pub fn stagger(tab: BrowserTab, key: Str, strides: Int) {
   for _ in 0..strides {
-    tab.press("right")
+    tab.press(key)
     wait(1100ms)
   }
 }

@@ -21,6 +21,27 @@ test "the first screen shows a campsite, but not the one that's about to be play
   expect not is_rope_colored(color_at(tab, Point { x: 692, y: 732 }))
 }
 
+test "the first screen's beam swings to and fro, unless the browser asks for reduced motion" {
+  is_reduced = each(false, true)
+  tab = open_at("/")
+  tab.set_reduced_motion(is_reduced)
+  expect tab.texts(css(".caption"))
+    == ["That’s somebody else’s field. Yours is waiting in the dark."]
+
+  // A swing there and back takes about 14 s.
+  (north, south) =
+    (Point { x: 400, y: showpiece.start.y - 200 }, Point { x: 400, y: showpiece.start.y + 200 })
+  var sides = ""
+  for _ in 0..18 {
+    wait(1s)
+    (above, below) = (color_at(tab, north).g, color_at(tab, south).g)
+    side = if above > 2 * below { "N" } else if below > 2 * above { "S" } else { "" }
+    if not sides.ends_with(side) { sides.add(side) }
+  }
+
+  expect sides == if is_reduced { "" } else { "SNS" }
+}
+
 test "the canvas is the 16 m by 12.8 m that the ropes are proved to be inside" {
   tab = open_at(monday)
   expect tab.attribute(css(canvas), "width") == "1600"

@@ -85,9 +85,16 @@ export async function goToTheQuestions(tab) {
   await waitForCaption(tab, "Question 1");
 }
 
+// Confirms each mark, which has to be a multiple of 10 cm, and skips any questions that are left.
 // This returns once the map has stopped changing.
-export async function goToTheMorning(tab) {
+export async function goToTheMorning(tab, marks = []) {
   await goToTheQuestions(tab);
+  for (const mark of marks) {
+    for (let presses = Math.abs(mark - 400) / 10; presses >= 0; presses--) {
+      await press(tab, mark < 400 ? "ArrowLeft" : "ArrowRight");
+    }
+    await press(tab, "Enter");
+  }
   await press(tab, "Escape");
   await wait(tab, 6);
 }

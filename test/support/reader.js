@@ -24,7 +24,10 @@
   after("fillText", (pen, text, x, y) => {
     const { width, actualBoundingBoxAscent: up, actualBoundingBoxDescent: down } = pen.measureText(text);
     const box = [x - width / 2, y - up, width, up + down].map(Math.round);
-    seen.words.push({ text, ink: pen.fillStyle, box, pixels: probe.pixels(...box).join() });
+
+    // Words are written a twentieth of their size below their middle.
+    const middle = [x, Math.round(y - parseFloat(pen.font.match(/[\d.]+px/)) / 20)];
+    seen.words.push({ text, middle, ink: pen.fillStyle, box, pixels: probe.pixels(...box).join() });
   });
 
   // How many pixels of a color there are within a square.
@@ -40,10 +43,10 @@
     await probe.frame(100);
     seen = null;
     return {
-      words: words.map(({ text, ink, box, pixels }) => {
+      words: words.map(({ text, middle, ink, box, pixels }) => {
         const [x, y, width, height] = box;
         const isOnMap = x >= 0 && y >= 0 && x + width <= 1600 && y + height <= 1280;
-        return { text, ink, isClear: isOnMap && probe.pixels(...box).join() === pixels };
+        return { text, middle, ink, isClear: isOnMap && probe.pixels(...box).join() === pixels };
       }),
       rings: rings.map((center) => ({ ...center, pixels: countPixels(orange, center, 36) })),
       bursts: bursts.map((center) => ({ ...center, pixels: countPixels(red, center, 28) })),

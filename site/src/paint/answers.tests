@@ -1,6 +1,6 @@
 import test_tabs { BrowserTab, css, wait }
 import ../helpers {
-  answer, colors_at, give_up, mark, open_at_the_questions, open_in_the_dark, saturday, stagger_east,
+  answer, colors_at, give_up, mark, open_at_the_questions, open_in_the_dark, saturday, stagger,
   wait_for_the_dark,
 }
 import ../rules/answers { measure }
@@ -54,7 +54,7 @@ test "the answers replace the walk's marks, and each switch turns the other off"
   set_time_limit(120s)  // It plays two nights.
   (memory, route) = ("Show what I remembered", "Show a clean route")
   tab = open_in_the_dark(saturday)
-  stagger_east(tab, 30)
+  stagger(tab, "right", 30)
   give_up(tab)
   answer(tab, [400, 400, 400])
   wait(6s)

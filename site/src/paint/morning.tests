@@ -1,7 +1,7 @@
 import test_tabs { BrowserTab, css, wait }
 import ../helpers {
   blunder_home, color_at, colors_at, is_rope_colored, monday, open_in_the_dark, saturday,
-  sleep_until_morning, stagger_east, walk,
+  sleep_until_morning, stagger, walk,
 }
 import ../rules/geometry { Point }
 
@@ -74,7 +74,7 @@ fn has_number_at(tab: BrowserTab, x: Int, y: Int) -> Bool {
 
 test "two trips at one knot have a larger burst with a number on it, and a lone trip doesn't" {
   tab = open_in_the_dark(saturday)
-  stagger_east(tab, 30)
+  stagger(tab, "right", 30)
   sleep_here(tab)
   expect tab.texts(css(".tally .trip")) == ["5 trips"]
   expect [537, 646, 989].map(x => has_number_at(tab, x, 841)) == [true, true, false]

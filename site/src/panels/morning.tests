@@ -1,7 +1,7 @@
 import test_tabs { BrowserTab, becomes_true, css, wait }
 import ../helpers {
   answer, blunder_home, color_at, give_up, mark, monday, open_at, open_at_the_questions,
-  open_in_the_dark, point_at, saturday, skip_the_questions, sleep_until_morning, stagger_east,
+  open_in_the_dark, point_at, saturday, skip_the_questions, sleep_until_morning, stagger,
   stars_earned, stars_on_monday, wait_for_the_dark, walk,
 }
 import ../rules/pitching { pitch }
@@ -123,7 +123,7 @@ test "the edge of a peg counts, and the grass beside it doesn't" {
 test "good marks mean that things stayed put, wherever the camper walked" {
   set_time_limit(120s)  // It waits out each of 30 strides.
   tab = open_in_the_dark(saturday)
-  stagger_east(tab, each(0, 30))
+  stagger(tab, "right", each(0, 30))
   give_up(tab)
   answer(tab, [340, 410, 140])
   expect memory(tab) == [
