@@ -3,7 +3,7 @@ import widgets/floating
 import widgets/shortcuts
 import widgets/toasts
 import widgets/tooltips
-import ./paint/answers as remembered { draw_answers }
+import ./paint/memory { draw_answers }
 import ./paint/morning as daylight
 import ./paint/scenery { Scenery }
 import ./paint/tents { draw_ropes, draw_tent }

@@ -3,7 +3,7 @@ import browser
 import math { tau }
 import ../rules/geometry { Point, Segment }
 import ../rules/piles { Pile }
-import ../rules/review { Guess, HighStep }
+import ../rules/review { Timing, HighStep }
 import ../rules/walk { Walk }
 import ./mishaps { Mishaps, burst_radius }
 import ./pen { Pen, disc, label, polygon, polyline, rule, stroke_with, write_outlined }
@@ -13,10 +13,10 @@ const trip_red = "#e03127"
 const cleared_yellow = "#ffe066"
 const needless_violet = "#b98af5"
 const near_miss_orange = "#ff8c1a"
-pub const memory_blue = "#1659c9"
+const timing_blue = "#1659c9"
 
-// A remembered rope is drawn this far to each side of the camper's path.
-const ghost_reach = 85.0
+// A high step's dashed line goes this far to each side of its middle.
+const dashed_reach = 85.0
 
 // The smaller marks go over the larger, so that some of each one shows, and the numbers go last.
 pub fn draw_mishaps(pen: Pen, mishaps: Mishaps) {
@@ -69,23 +69,24 @@ pub fn draw_high_step(pen: Pen, walk: Walk, step: HighStep) {
   )
 }
 
-// A piece of the rope, moved to where the player expected it, and tied to where it really was.
-pub fn draw_remembered_rope(pen: Pen, rope: Segment, expected: Point, guess: Guess) {
-  share = ghost_reach / rope.length()
+// Shows how early or late a high step was. A dashed line across its middle runs the way that the
+// rope does, and is tied to the place where the rope was crossed.
+pub fn draw_timing(pen: Pen, rope: Segment, middle: Point, timing: Timing) {
+  share = dashed_reach / rope.length()
   half = rope.at(share).minus(rope.from)
-  ghost = Segment { from: expected.minus(half), to: expected.plus(half) }
-  rule(pen, ghost, 13.0, "rgb(255 255 255 / 0.7)")
+  dashed = Segment { from: middle.minus(half), to: middle.plus(half) }
+  rule(pen, dashed, 13.0, "rgb(255 255 255 / 0.7)")
   pen.set_line_dash([12, 13])
-  rule(pen, ghost, 7.0, memory_blue)
+  rule(pen, dashed, 7.0, timing_blue)
   pen.set_line_dash(List<F64>())
-  rule(pen, Segment { from: expected, to: guess.crossing.point }, 4.0, memory_blue)
-  disc(pen, guess.crossing.point, 7.0, memory_blue)
+  rule(pen, Segment { from: middle, to: timing.crossing.point }, 4.0, timing_blue)
+  disc(pen, timing.crossing.point, 7.0, timing_blue)
 }
 
 pub fn draw_tag(pen: Pen, tag: Tag) {
   (ink, paper) = match tag.subject {
     :camper => ("white", "#3b3350")
-    :good_step => ("white", memory_blue)
+    :good_step => ("white", timing_blue)
     :needless_step => ("#2a1450", needless_violet)
   }
 

@@ -4,10 +4,10 @@ import ../rules/answers { Answer }
 import ../rules/layout { Layout, field_height, field_width }
 import ../rules/review { Review, review }
 import ../rules/walk { Walk }
-import ./answers as remembered
 import ./beam { darkness }
 import ./feet { draw_foot, footprint }
 import ./marks
+import ./memory { draw_answers }
 import ./mishaps { mishaps_of }
 import ./pen { Pen, cover, disc, fill_field, label, polyline }
 import ./scenery { Scenery }
@@ -74,14 +74,14 @@ fn draw_names(pen: Pen, walk: Walk, shown: Int) {
   }
 }
 
-// The tags go on last, so that no string or remembered rope runs through one.
+// The tags go on last, so that no string or dashed line runs through one.
 fn draw_tags(pen: Pen, walk: Walk, review: Review, shown: Int) {
   tags = tags_for(walk, review).filter(tag => tag.strides <= shown)
   for tag in tags { marks.draw_tag_string(pen, tag.anchor, tag.box.center) }
   for step in review.high_steps {
-    guess = step.guess else continue
+    timing = step.timing else continue
     if step.end > shown { break }
-    marks.draw_remembered_rope(pen, walk.layout.ropes[guess.crossing.rope].line, step.middle, guess)
+    marks.draw_timing(pen, walk.layout.ropes[timing.crossing.rope].line, step.middle, timing)
   }
 
   for tag in tags { marks.draw_tag(pen, tag) }
@@ -91,7 +91,7 @@ fn draw_tags(pen: Pen, walk: Walk, review: Review, shown: Int) {
 pub fn draw_memory(pen: Pen, edit scenery: Scenery, layout: Layout, given: [Answer]) {
   scenery.draw(pen, layout, :sun)
   draw_sunshine(pen)
-  remembered.draw_answers(pen, given)
+  draw_answers(pen, given)
 }
 
 // The verified route takes the place of the marks, and the player's own footprints fade behind it.

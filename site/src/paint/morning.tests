@@ -25,7 +25,7 @@ test "the morning's map marks each thing where it happened" {
   expect is_painted(tab, 770, 706, (255, 224, 102))
   expect is_painted(tab, 1244, 576, (255, 140, 26))
 
-  // The remembered rope crosses the path at x = 540, and is tied to the real one.
+  // The early high step's dashed line crosses the path at x = 540, and is tied to the rope.
   expect is_painted(tab, 575, 732, (22, 89, 201))
   expect color_at(tab, Point { x: 540, y: 732 }).b > 190
 
@@ -51,7 +51,7 @@ test "a trip is on the map even if the camper lay down right after it" {
 }
 
 test "no other kind of mark is hidden by the camper who lay down on it" {
-  // These end at a near miss, a needless high step, a good one, and a remembered rope's tie.
+  // These end at a near miss, a needless high step, a good one, and a dashed line's tie.
   (low, high, x, color) = each(
     (17, 0, 608, (255, 140, 26)),
     (4, 4, 380, (185, 138, 245)),

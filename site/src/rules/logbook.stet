@@ -9,7 +9,7 @@ const answers_kept = 50
 // `best` goes by a night's name, and `errors` has the latest answer's last.
 pub data Logbook { best: Map<Text, Stars> = Map(), errors: List<Error> = [] }
 
-// "creeps" held guesses that were read from high steps, which don't count as answers.
+// An old logbook's "creeps" are how early its high steps were, which don't count as answers.
 pub Logbook is Json { removed = ["creeps"] }
 
 pub fn Logbook.stars_on(self, night: Night) -> Stars { @best.get(night.name) else 0 }

@@ -5,18 +5,18 @@ import ./walk { Walk, strides_per_high_step }
 // An ordinary stride that comes this close to a rope, and never crosses it, is a near miss.
 pub const near_miss_reach = 30.0
 
-// A high step is taken to be meant for the nearest rope that was crossed within this much walking.
-const guess_reach = 200.0
+// A high step is timed against the nearest rope that was crossed within this much walking.
+const timing_reach = 200.0
 
 // `walked` is how far the camper had gone by then.
 pub data Crossing { stride: Int, rope: Int, point: Point, walked: F64 }
 
-// The middle of a high step is where the player expected a rope. `creep` is how much further on it
-// really was, in centimeters, so it's positive if the high step was early.
-pub data Guess { crossing: Crossing, creep: Int }
+// How early or late a high step was. `early_by` is how many centimeters of walking there were from
+// its middle on to the rope, so it's negative if the high step was late.
+pub data Timing { crossing: Crossing, early_by: Int }
 
 // It covers the strides from `first` up to, but not including, `end`.
-pub data HighStep { first: Int, end: Int, middle: Point, is_needless: Bool, guess: Guess? }
+pub data HighStep { first: Int, end: Int, middle: Point, is_needless: Bool, timing: Timing? }
 
 // `gap` runs from the camper's path to the rope.
 pub data NearMiss { stride: Int, gap: Segment }
@@ -105,25 +105,28 @@ fn review_high_step(walk: Walk, first: Int, crossings: [Crossing]) -> HighStep {
     end,
     middle: if halfway == 0 { walk.layout.start } else { walk.strides[halfway - 1].path.to },
     is_needless: not crossings.any(crossing => first <= crossing.stride < end),
-    guess: guess_at(walked_before(walk, halfway), crossings),
+    timing: timing_at(walked_before(walk, halfway), crossings),
   }
 }
 
-fn guess_at(walked: F64, crossings: [Crossing]) -> Guess? {
-  // A guess is about a rope within 2 m of walking, and there's one whenever there's such a rope.
-  claim if result is some(guess) { crossings.has(guess.crossing) and guess.creep.abs() <= 200 }
+fn timing_at(walked: F64, crossings: [Crossing]) -> Timing? {
+  // It's timed against a rope within 2 m of walking, whenever there's such a rope.
+  claim if result is some(timing) {
+    crossings.has(timing.crossing) and timing.early_by.abs() <= 200
+  }
+
   claim if result is none and walked.is_finite() and crossings.all(it => it.walked.is_finite()) {
     every crossing in crossings { (crossing.walked - walked).abs() > 200.0 }
   }
 
   crossing = try crossings.min_by(it => (it.walked - walked).abs())
-  creep = crossing.walked - walked
-  if not (creep.abs() <= guess_reach) { return none }
-  Guess { crossing, creep: creep.round().to_int_clamped() }
+  early_by = crossing.walked - walked
+  if not (early_by.abs() <= timing_reach) { return none }
+  Timing { crossing, early_by: early_by.round().to_int_clamped() }
 }
 
 // The strides from when the camper comes within reach of a rope until they leave it are one brush
-// with it, so creeping along beside a rope is a single near miss.
+// with it, so edging along beside a rope is a single near miss.
 fn near_misses_of(walk: Walk, rope: Segment) -> List<NearMiss> {
   var misses = List<NearMiss>(), brush = List<NearMiss>()
   for n, stride in walk.strides {

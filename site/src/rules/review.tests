@@ -16,8 +16,8 @@ pub fn straight_home(high_steps: [Int]) -> Walk {
   walk
 }
 
-fn creeps_of(morning: Review) -> List<Int> {
-  morning.high_steps.filter_map(step => step.guess?.creep)
+fn timings_of(morning: Review) -> List<Int> {
+  morning.high_steps.filter_map(step => step.timing?.early_by)
 }
 
 test "a high step that comes early is needless, and is measured against the rope" {
@@ -25,25 +25,25 @@ test "a high step that comes early is needless, and is measured against the rope
   morning = review(straight_home([1, 19]))
   expect morning.high_steps.map(step => step.middle.x) == [190, 730]
   expect morning.high_steps.map(step => step.is_needless) == [true, false]
-  expect creeps_of(morning) == [110, -40]
+  expect timings_of(morning) == [110, -40]
   expect morning.trips.map(trip => trip.point) == [Point { x: 300, y: 600 }]
   expect morning.walked == 1080.0 and morning.near_misses == []
 }
 
 test "a high step that's far from any rope is neither early nor late" {
   morning = review(straight_home([27]))
-  expect morning.needless_count() == 1 and creeps_of(morning) == []
+  expect morning.needless_count() == 1 and timings_of(morning) == []
 }
 
-test "a high step is a guess at a rope that's up to 2 m before or after it, and no further" {
-  // The middle is at x = 580, and the only rope is `creep` further on.
-  (creep, is_guess) = each((200, true), (201, false), (-200, true), (-201, false))
-  ropes: List<Rope> = [Rope { line: line(580 + creep, 500, 580 + creep, 700), tent: 1 }]
+test "a high step is timed against a rope that's up to 2 m before or after it, and no further" {
+  // The middle is at x = 580, and the only rope is `early_by` further on.
+  (early_by, is_timed) = each((200, true), (201, false), (-200, true), (-201, false))
+  ropes: List<Rope> = [Rope { line: line(580 + early_by, 500, 580 + early_by, 700), tent: 1 }]
   var walk = Walk(Layout { ..small_field(), ropes }, 1)
   go(edit walk, east, 14)
   expect walk.step_high()
   go(edit walk, east, 14)
-  expect review(walk).high_steps[0].guess?.creep == if is_guess { some(creep) } else { none }
+  expect review(walk).high_steps[0].timing?.early_by == if is_timed { some(early_by) } else { none }
 }
 
 test "a rope is nearly missed at 30 cm, and not at 31" {
@@ -58,10 +58,10 @@ test "a high step that's cut short by the end of the walk is still counted" {
   var walk = Walk(small_field(), 1)
   expect walk.step_high()
   expect review(walk).high_steps
-    == [HighStep { first: 0, end: 0, middle: walk.layout.start, is_needless: true, guess: none }]
+    == [HighStep { first: 0, end: 0, middle: walk.layout.start, is_needless: true, timing: none }]
 }
 
-test "creeping along a rope is one near miss, and coming back to it is another" {
+test "edging along a rope is one near miss, and coming back to it is another" {
   var walk = Walk(small_field(), 0)
   go(edit walk, east, 6)
   go(edit walk, north, 4)
@@ -99,7 +99,7 @@ test "on Monday's field, one trip lies between a high step that's early and one 
 
   go(edit walk, east, 4)
   expect piles_of(review(walk).trips.map(trip => trip.point)).map(pile => pile.count) == [1]
-  expect creeps_of(review(walk)) == [113, -28]
+  expect timings_of(review(walk)) == [113, -28]
 }
 
 // The rest of this file is a slow model of the morning, written from README.md.
@@ -147,16 +147,16 @@ fn distances_to_crossings(walk: Walk) -> List<F64> {
   distances
 }
 
-test "each guess is at the nearest crossing to the middle of its high step" (moves: Moves) {
+test "each high step is timed against the nearest crossing to its middle" (moves: Moves) {
   walk = wander(moves)
   for step in review(walk).high_steps {
     middle = walk.strides[..min(step.first + 2, walk.strides.size)].sum(it => it.path.length())
-    creeps = distances_to_crossings(walk).map(distance => distance - middle)
-    nearest = creeps.map(creep => creep.abs()).min() else 1000.0
-    if step.guess is some(guess) {
+    offsets = distances_to_crossings(walk).map(distance => distance - middle)
+    nearest = offsets.map(offset => offset.abs()).min() else 1000.0
+    if step.timing is some(timing) {
       expect nearest < 200.001
-      expect creeps.any(
-        creep => creep.abs() < nearest + 0.001 and (creep - F64(guess.creep)).abs() < 0.501
+      expect offsets.any(
+        offset => offset.abs() < nearest + 0.001 and (offset - F64(timing.early_by)).abs() < 0.501
       )
     } else {
       expect nearest > 199.999

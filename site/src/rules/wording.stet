@@ -85,18 +85,18 @@ pub fn high_step_tag(step: HighStep) -> Text? {
   // Every needless one has a tag that says so, and no other does.
   claim step.is_needless == (result is some(tag) and tag.starts_with("needless"))
 
-  creep = step.guess?.creep
-  if not step.is_needless { return creep.map(creep_tag) }
-  if creep is some(it) and it.abs() > spot_on_reach {
-    "needless, {creep_tag(it)}"
+  early_by = step.timing?.early_by
+  if not step.is_needless { return early_by.map(timing_tag) }
+  if early_by is some(it) and it.abs() > spot_on_reach {
+    "needless, {timing_tag(it)}"
   } else {
     "needless"
   }
 }
 
-pub fn creep_tag(creep: Int) -> Text {
-  if creep.abs() <= spot_on_reach { return "spot on" }
-  "{creep.abs()} cm {if creep > 0 { "early" } else { "late" }}"
+pub fn timing_tag(early_by: Int) -> Text {
+  if early_by.abs() <= spot_on_reach { return "spot on" }
+  "{early_by.abs()} cm {if early_by > 0 { "early" } else { "late" }}"
 }
 
 // One night is a small sample, so this sums up the answers of many.

@@ -1,12 +1,14 @@
-// The night's answers, on the morning's map.
+// What the player remembered: the night's answers, on the morning's map.
 import ../rules/answers { Answer }
 import ../rules/geometry { Point, Segment }
 import ../rules/wording { error_tag }
-import ./marks { memory_blue }
 import ./pen { Pen, disc, label, polygon, rule }
 import ./tags { spot_for_tag, tag_at }
 
 const ink = "#33291c"
+
+// style.css repeats this, for the report on the player's memory.
+const memory_blue = "#1659c9"
 
 // These tags get twice the usual room, so that they can be large enough for a phone.
 const tag_scale = 2
