@@ -83,7 +83,7 @@ changes your stars. "Show what I remembered" puts them on the map.
   The gauge runs 2 m each way, and a larger error's dot sits at its end.
 - A trip that's under 55 cm from an earlier trip's burst shares it, and the burst says how many they
   are. Near misses share a ring in the same way. A number that would hide another, or the middle of
-  another mark, moves aside on a string. The clean route's high steps are numbered.
+  another symbol, moves aside on a string. The clean route's high steps are numbered.
 - A friend's field earns stars like any other, and opening its link again gives the same field.
 - When you come back from another page, tab or window, the walk is as you left it, and nothing counts
   as held until you press it again.
@@ -191,15 +191,15 @@ a campsite is made.
 
 - Proved: a high step is called needless just if none of its strides crossed a rope. Stars follow the
   three conditions under "How to play", and a worse night never takes one away.
-- Only tested: near misses, the distance walked, where each mark goes on the map, and how early or
+- Only tested: near misses, the distance walked, where each symbol goes on the map, and how early or
   late a high step was. That figure is only proved to be 2 m at most.
 
 **The map lets you count every trip, near miss and needless high step in the report.**
 
 - Proved: grouping trips into bursts, and near misses into rings, keeps their totals. The words for
   a high step's tag begin with "needless" just if it was.
-- Only tested: that each mark, number and tag is painted, and that nothing hides it. That's been
-  tried with marks all along every rope. On a map with no room left, a tag takes the clearest place.
+- Only tested: that each symbol, number and tag is painted, and that nothing hides it. That's been
+  tried with symbols all along every rope. On a map with no room left, a tag takes the clearest place.
 
 **The camper goes where you steer.**
 

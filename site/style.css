@@ -86,7 +86,7 @@ canvas, .step-high, .seen-enough { touch-action: none; user-select: none; -webki
 .eyebrow { display: flex; justify-content: space-between; align-items: center; color: #75644a; }
 .eyebrow .stars { font-size: 1.35rem; }
 
-/* Each figure has the mark that stands for it on the map. */
+/* Each figure has the symbol that stands for it on the map. */
 .tally { display: grid; grid-template-columns: auto auto; gap: 0.5rem 0.6rem; padding: 0; list-style: none; }
 .tally li { display: flex; align-items: center; gap: 0.45rem; margin: 0; }
 .tally li::before { content: ""; flex: none; box-sizing: border-box; width: 1.25rem; height: 1.25rem; border-radius: 50%; }

@@ -50,7 +50,7 @@ test "the map shows each answered line, with its mark and its real spot" with te
   expect painted(tab, [(1407, 1191), (506, 926), (258, 879)]) == ["-", "-", "-"]
 }
 
-test "the answers replace the walk's marks, and each switch turns the other off" with test_tabs {
+test "the answers replace the walk's symbols, and each switch turns the other off" with test_tabs {
   set_time_limit(120s)  // It plays two nights.
   (memory, route) = ("Show what I remembered", "Show a clean route")
   tab = open_in_the_dark(saturday)

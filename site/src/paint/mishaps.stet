@@ -10,7 +10,7 @@ pub table Shape | number_size: Int {
   ring          | 34
 }
 
-// This is how many a mark stands for, when that's more than one.
+// This is how many a symbol stands for, when that's more than one.
 pub data Number { shape: Shape, pile: Pile, box: Box }
 
 pub data Mishaps { bursts: List<Pile>, rings: List<Pile>, numbers: List<Number> }
@@ -22,7 +22,7 @@ pub fn burst_radius(pile: Pile) -> Int {
   if pile.count > 1 { 58 } else { 36 }
 }
 
-// The marks for the first `strides` of a walk.
+// The symbols for the first `strides` of a walk.
 pub fn mishaps_of(review: Review, strides: Int) -> Mishaps {
   // Each trip and near miss so far is counted once.
   claim result.bursts.sum(pile => pile.count) == review.trips.count(trip => trip.stride < strides)
@@ -37,7 +37,7 @@ pub fn mishaps_of(review: Review, strides: Int) -> Mishaps {
   Mishaps { numbers: numbers_for(bursts, rings), bursts, rings }
 }
 
-// All the room that the marks and their numbers take up.
+// All the room that the symbols and their numbers take up.
 pub fn Mishaps.boxes(self) -> List<Box> {
   @bursts.map(pile => square(pile.point, burst_radius(pile)))
     + @rings.map(pile => square(pile.point, ring_radius))
@@ -48,8 +48,9 @@ fn square(center: Point, reach: Int) -> Box {
   Box { center, half_width: reach, half_height: reach }
 }
 
-// A number goes in the middle of its mark, unless it would hide another number there, or the middle
-// of another mark. A ring shows round a burst's number, so that needn't keep clear of rings.
+// A number goes in the middle of its symbol, unless it would hide another number there, or the
+// middle of another symbol. A ring shows round a burst's number, so that needn't keep clear of
+// rings.
 fn numbers_for(bursts: [Pile], rings: [Pile]) -> List<Number> {
   var numbers = List<Number>(), taken = List<Box>()
   for (shape, piles) in [(Shape.burst, bursts), (Shape.ring, rings)] {

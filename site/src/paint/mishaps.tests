@@ -31,7 +31,7 @@ test "a ring's number is in its middle, unless a burst is there, and then it's o
   expect numbers.has((Shape.burst, 510, 600)) == (trips == 2)
 }
 
-// Every mark of more than one has its number, every needless high step has its tag, and all of
+// Every symbol of more than one has its number, every needless high step has its tag, and all of
 // those are on the map and clear of each other. No tag is under a burst or a ring.
 fn expect_all_to_be_legible(walk: Walk, morning: Review) {
   (mishaps, tags) = (mishaps_of(morning, walk.strides.size), tags_for(walk, morning))
@@ -76,7 +76,7 @@ test "after pacing about any campsite, every number and tag can be read" (
   expect_all_to_be_legible(walk, review(walk))
 }
 
-test "they can even with marks all along every rope, and every high step wasted at one spot" {
+test "they can even with symbols all along every rope, and every high step wasted at one spot" {
   var walk = pitch(each(Night.friday, Night.sunday), each(1, 5)).begin_walk()
   while walk.step_high() {
     for direction in [Direction.north, Direction.south] { go(edit walk, direction.pace(), 2) }

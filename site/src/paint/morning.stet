@@ -6,11 +6,11 @@ import ../rules/review { Review, review }
 import ../rules/walk { Walk }
 import ./beam { darkness }
 import ./feet { draw_foot, footprint }
-import ./marks
 import ./memory { draw_answers }
 import ./mishaps { mishaps_of }
 import ./pen { Pen, cover, disc, fill_field, label, polyline }
 import ./scenery { Scenery }
+import ./symbols
 import ./tags { tags_for }
 import ./tents { draw_ropes }
 
@@ -29,7 +29,7 @@ pub fn draw_morning(pen: Pen, edit scenery: Scenery, walk: Walk, review: Review,
   draw_trail(pen, walk, review, shown)
   draw_tags(pen, walk, review, shown)
   draw_names(pen, walk, shown)
-  marks.draw_mishaps(pen, mishaps_of(review, shown))
+  symbols.draw_mishaps(pen, mishaps_of(review, shown))
   if time < dawn_time { cover(pen, darkness(1.0 - F64(time) / F64(dawn_time))) }
 }
 
@@ -44,7 +44,7 @@ fn draw_sunshine(pen: Pen) {
 fn draw_trail(pen: Pen, walk: Walk, review: Review, shown: Int) {
   // The needless ones go on top, since they're what cost a star.
   steps = review.high_steps.filter(step => step.end <= shown).sorted_by(step => step.is_needless)
-  for step in steps { marks.draw_high_step(pen, walk, step) }
+  for step in steps { symbols.draw_high_step(pen, walk, step) }
 
   // A band would hide the very rope that it cleared.
   draw_ropes(pen, walk.layout.ropes)
@@ -77,14 +77,14 @@ fn draw_names(pen: Pen, walk: Walk, shown: Int) {
 // The tags go on last, so that no string or dashed line runs through one.
 fn draw_tags(pen: Pen, walk: Walk, review: Review, shown: Int) {
   tags = tags_for(walk, review).filter(tag => tag.strides <= shown)
-  for tag in tags { marks.draw_tag_string(pen, tag.anchor, tag.box.center) }
+  for tag in tags { symbols.draw_tag_string(pen, tag.anchor, tag.box.center) }
   for step in review.high_steps {
     timing = step.timing else continue
     if step.end > shown { break }
-    marks.draw_timing(pen, walk.layout.ropes[timing.crossing.rope].line, step.middle, timing)
+    symbols.draw_timing(pen, walk.layout.ropes[timing.crossing.rope].line, step.middle, timing)
   }
 
-  for tag in tags { marks.draw_tag(pen, tag) }
+  for tag in tags { symbols.draw_tag(pen, tag) }
 }
 
 // The answers take the place of the walk.
@@ -94,7 +94,8 @@ pub fn draw_memory(pen: Pen, edit scenery: Scenery, layout: Layout, given: [Answ
   draw_answers(pen, given)
 }
 
-// The verified route takes the place of the marks, and the player's own footprints fade behind it.
+// The verified route takes the place of the symbols, and the player's own footprints fade behind
+// it.
 pub fn draw_solution(pen: Pen, edit scenery: Scenery, walk: Walk, solution: Walk) {
   scenery.draw(pen, walk.layout, :sun)
   draw_sunshine(pen)

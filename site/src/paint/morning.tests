@@ -12,7 +12,7 @@ fn is_painted(tab: BrowserTab, x: Int, y: Int, color: (Int, Int, Int)) -> Bool {
   (found.r, found.g, found.b) == color
 }
 
-test "the morning's map marks each thing where it happened" {
+test "the morning's map shows each thing where it happened" {
   set_time_limit(120s)  // It walks 49 strides, and replays them.
   tab = open_in_the_dark(monday)
   blunder_home(tab)
@@ -50,7 +50,7 @@ test "a trip is on the map even if the camper lay down right after it" {
   expect is_painted(tab, 653, 732, (224, 49, 39))
 }
 
-test "no other kind of mark is hidden by the camper who lay down on it" {
+test "no other kind of symbol is hidden by the camper who lay down on it" {
   // These end at a near miss, a needless high step, a good one, and a dashed line's tie.
   (low, high, x, color) = each(
     (17, 0, 608, (255, 140, 26)),

@@ -86,7 +86,7 @@ fn crowding(spot: Point, point: Point, scale: Int, reach: F64 = half_width) -> I
   (100.0 - 100.0 * room / F64(scale)).to_int_clamped(0, 100)
 }
 
-test "a tag goes just above its mark, unless something is there" {
+test "a tag goes just above its anchor, unless something is there" {
   anchor = Point { x: 800, y: 600 }
   above = spot_for_tag(anchor, [anchor])
   expect above == Point { x: 800, y: 485 }

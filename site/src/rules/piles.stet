@@ -1,4 +1,4 @@
-// Trips, or near misses, that are so close together that one's mark would hide another's.
+// Trips, or near misses, that are so close together that one's symbol would hide another's.
 import ./geometry { Point }
 
 const pile_reach = 55

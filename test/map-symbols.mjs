@@ -69,18 +69,18 @@ test("on a crowded map, each tag, number and answer has its place", withReader(a
   ]);
 }));
 
-// A good part of the mark shows, and it isn't on top of another of its kind.
-function isPlain(mark, n, marks) {
-  const isApart = (other) => Math.hypot(mark.x - other.x, mark.y - other.y) >= 55;
-  return mark.pixels > 400 && marks.slice(0, n).every(isApart);
+// A good part of the symbol shows, and it isn't on top of another of its kind.
+function isPlain(symbol, n, symbols) {
+  const isApart = (other) => Math.hypot(symbol.x - other.x, symbol.y - other.y) >= 55;
+  return symbol.pixels > 400 && symbols.slice(0, n).every(isApart);
 }
 
-// Counts as a player would. A mark is one unless it has a number, and a burst's number is white.
+// Counts as a player would. A symbol is one unless it has a number, and a burst's number is white.
 function countsOn(map) {
   const words = map.words.filter((it) => it.isClear);
-  const count = (marks, isItsInk) => words
+  const count = (symbols, isItsInk) => words
     .filter((it) => /^\d+$/.test(it.text) && isItsInk(it.ink))
-    .reduce((total, it) => total + Number(it.text) - 1, marks.filter(isPlain).length);
+    .reduce((total, it) => total + Number(it.text) - 1, symbols.filter(isPlain).length);
   return {
     trips: count(map.bursts, (ink) => ink === "#ffffff"),
     nearMisses: count(map.rings, (ink) => ink !== "#ffffff"),
@@ -99,7 +99,7 @@ function anyWalk(below) {
   return moves.join(" ");
 }
 
-test("after any walk, the map's marks add up to the report's counts", withReader(async (tab) => {
+test("after any walk, the map's symbols add up to the report's counts", withReader(async (tab) => {
   const below = dice(3);
   const walks = [
     // This has three near misses and three trips, all at one spot.

@@ -1,4 +1,5 @@
-// The marks on the morning's map. Their colors are repeated in style.css, for the report's key.
+// The bursts, rings, bands and tags on the morning's map. Their colors are repeated in style.css,
+// for the report's key.
 import browser
 import math { tau }
 import ../rules/geometry { Point, Segment }
@@ -18,7 +19,7 @@ const timing_blue = "#1659c9"
 // A high step's dashed line goes this far to each side of its middle.
 const dashed_reach = 85.0
 
-// The smaller marks go over the larger, so that some of each one shows, and the numbers go last.
+// The smaller symbols go over the larger, so that some of each one shows, and the numbers go last.
 pub fn draw_mishaps(pen: Pen, mishaps: Mishaps) {
   for number in mishaps.numbers {
     color = if number.shape == :burst { trip_red } else { near_miss_orange }
