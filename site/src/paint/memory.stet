@@ -3,15 +3,12 @@ import ../rules/answers { Answer }
 import ../rules/geometry { Point, Segment }
 import ../rules/wording { error_tag }
 import ./pen { Pen, disc, label, polygon, rule }
-import ./tags { spot_for_tag, tag_at }
+import ./placing { place_answer_tags }
 
 const ink = "#33291c"
 
 // style.css repeats this, for the report on the player's memory.
 const memory_blue = "#1659c9"
-
-// These tags get twice the usual room, so that they can be large enough for a phone.
-const tag_scale = 2
 
 pub fn draw_answers(pen: Pen, answers: [Answer]) {
   spots = spots_for_tags(answers)
@@ -44,18 +41,12 @@ fn diamond(center: Point, reach: Int) -> List<Point> {
   [(0, -reach), (reach, 0), (0, reach), (-reach, 0)].map(((x, y)) => center.plus(Point { x, y }))
 }
 
-// A tag may cover a piece of a line if it has to, so everything else counts for far more.
+// Each tag is tied to the middle of its gap, and keeps clear of the start, the marks and the real
+// spots.
 fn spots_for_tags(answers: [Answer]) -> List<Point> {
-  lines = answers.flat_map(answer => List.filled_by(16, n => answer.line.at(F64(n) / 15.0)))
-  var busy = answers.flat_map(answer => [answer.line.from, gap_of(answer).from, gap_of(answer).to])
-  var spots = List<Point>()
-  for answer in answers {
-    var weighted = busy.flat_map(point => List.filled(20, point))
-    weighted.extend(lines)
-    spot = spot_for_tag(gap_of(answer).at(0.5), weighted, scale: tag_scale)
-    busy.extend(tag_at(spot, scale: tag_scale))
-    spots.push(spot)
-  }
-
-  spots
+  place_answer_tags(
+    answers.map(answer => gap_of(answer).at(0.5)),
+    answers.flat_map(answer => [answer.line.from, gap_of(answer).from, gap_of(answer).to]),
+    answers.map(answer => answer.line),
+  )
 }

@@ -1,9 +1,8 @@
-// The bursts and rings on the morning's map, and where their numbers go.
-import math { tau }
+// The bursts and rings on the morning's map, and their numbers.
 import ../rules/geometry { Point }
 import ../rules/piles { Pile, piles_of }
 import ../rules/review { Review }
-import ./room { Box }
+import ./placing { Box, place_number }
 
 pub table Shape | number_size: Int {
   burst         | 44
@@ -58,7 +57,7 @@ fn numbers_for(bursts: [Pile], rings: [Pile]) -> List<Number> {
     for n, pile in piles {
       if pile.count == 1 { continue }
       others = middles[..n] + middles[n + 1..] + copy taken
-      box = number_box(shape, pile).find_room(spots_by(pile.point), others)
+      box = place_number(number_box(shape, pile), others)
       taken.push(box)
       numbers.push(Number { shape, pile, box })
     }
@@ -76,12 +75,4 @@ fn number_box(shape: Shape, pile: Pile) -> Box {
     :burst => Box { center: pile.point, half_width: 16 * digits.size + 5, half_height: 24 }
     :ring => Box.of_label(digits, pile.point, shape.number_size)
   }
-}
-
-// The nearest come first.
-fn spots_by(center: Point) -> List<Point> {
-  [0.0, 60.0, 85.0, 110.0, 150.0].flat_map(radius => List.filled_by(12, turn => {
-    angle = F64(turn) * tau / 12.0
-    center.plus(Point.nearest(angle.sin() * radius, -angle.cos() * radius))
-  }))
 }
