@@ -8,6 +8,7 @@ import ./beam { darkness }
 import ./feet { draw_foot, footprint }
 import ./memory { draw_answers }
 import ./mishaps { mishaps_of }
+import ./names { draw_names }
 import ./pen { Pen, cover, disc, fill_field, label, polyline }
 import ./scenery { Scenery }
 import ./symbols
@@ -54,23 +55,6 @@ fn draw_trail(pen: Pen, walk: Walk, review: Review, shown: Int) {
 fn draw_footprints(pen: Pen, walk: Walk, shown: Int, color: Str) {
   for n in -2..shown {
     draw_foot(pen, footprint(walk.layout.start, walk.strides, n), 0.85, color)
-  }
-}
-
-fn draw_names(pen: Pen, walk: Walk, shown: Int) {
-  for index, tent in walk.layout.tents {
-    if walk.trips.any(trip => trip.stride < shown and walk.tent_woken_by(trip) == index) {
-      label(pen, "{tent.sleeper}!", tent.center, 28.0, "white", "#b3241c")
-    } else {
-      label(
-        pen,
-        if index == 0 { "BED" } else { "zzz" },
-        tent.center,
-        26.0,
-        "#3b3350",
-        "rgb(255 255 255 / 0.8)",
-      )
-    }
   }
 }
 

@@ -4,6 +4,7 @@ import ../rules/review { Review }
 import ../rules/walk { Walk }
 import ../rules/wording { high_step_tag }
 import ./mishaps { mishaps_of }
+import ./names { name_box }
 import ./placing { Box, place_walk_tags }
 
 pub const tag_size = 28
@@ -30,8 +31,7 @@ pub fn tags_for(walk: Walk, review: Review) -> List<Tag> {
   }
 
   sights = walk.layout.tents.map(tent => tent.center) + walk.strides.map(stride => stride.path.to)
-  taken = walk.layout.tents.map(tent => Box.of_label("{tent.sleeper}!", tent.center, tag_size))
-    + mishaps_of(review, walk.strides.size).boxes()
+  taken = walk.layout.tents.map(name_box) + mishaps_of(review, walk.strides.size).boxes()
   for n, box in place_walk_tags(tags.map(tag => tag.box), sights, taken) { tags[n].box = box }
   tags
 }
