@@ -58,7 +58,7 @@ fn animate(canvas: HTMLCanvasElement) {
     if not can_paint { @is_picture_gone = true }
 
     // The beam waits until it's been painted again where it stopped, so it passes nothing unseen.
-    is_lit = tonight.game?.phase is some(:sweeping | :flickering)
+    is_lit = tonight.game is some(game) and game.phase.is_light_on()
     if not (is_lit and @is_picture_gone) { session.advance(elapsed) }
     if not can_paint { continue }
     if @is_picture_gone {

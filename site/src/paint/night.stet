@@ -54,7 +54,7 @@ pub fn draw_night(pen: Pen, edit scenery: Scenery, game: Game) {
       and identical(mark, game.quiz.mark)
   }
 
-  if game.phase is :sweeping | :flickering {
+  if game.phase.is_light_on() {
     scenery.draw(pen, game.walk.layout, :torch)
     draw_beam(pen, game.walk.layout.start, game.sweep.aim, 1.0)
     if game.phase == :flickering { cover(pen, darkness(dimming(game.time_in_phase))) }

@@ -15,7 +15,7 @@ pub view NightPanel(game: Game) {
       <p id="high-steps-left">"{@left.with_noun("high step", "high steps")} left"</p>
       // This has a place of its own, so that a second or a late press can't land on Step high. Like
       // that button, it acts as it's pressed, since a finger may be waiting on the field.
-      if game.phase is :fumbling | :sweeping | :flickering {
+      if game.phase == :fumbling or game.phase.is_light_on() {
         <button
           class="seen-enough"
           aria-label="I've seen enough"

@@ -17,6 +17,9 @@ pub const bedtime = 1400
 // A night goes through these in order. A player who has seen enough is spared the flickering.
 pub type Phase = fumbling | sweeping | flickering | dark | bedtime | recalling | morning
 
+// Claims spell these phases out for themselves, so that a slip here can't change them too.
+pub fn Phase.is_light_on(self) -> Bool { self is :sweeping | :flickering }
+
 // What the camper is in the middle of. They can't take another stride until it's over.
 pub table Motion | time: Int {
   standing       | 0
@@ -180,7 +183,7 @@ pub fn Game.advance(edit self, elapsed: Milliseconds, edit steering: Steering) -
 fn Game.next_phase(self) -> (Phase, Cue)? {
   match @phase {
     :fumbling if @time_in_phase >= fumbling_time => (:sweeping, :light_on)
-    :sweeping | :flickering if @has_seen_enough and @sweep.is_over() => (:dark, :light_out)
+    _ if @phase.is_light_on() and @has_seen_enough and @sweep.is_over() => (:dark, :light_out)
     :sweeping if @sweep.is_over() => (:flickering, :light_dying)
     :flickering if @time_in_phase >= flicker_time => (:dark, :light_out)
     :bedtime if @time_in_phase >= bedtime => (:recalling, :question)
@@ -195,7 +198,7 @@ pub fn Game.see_enough(edit self) {
   claim @has_seen_enough == (old @has_seen_enough or @phase is :sweeping | :flickering)
   claim identical(self, Game { ..old self, has_seen_enough: @has_seen_enough })
 
-  if @phase is :sweeping | :flickering { @has_seen_enough = true }
+  if @phase.is_light_on() { @has_seen_enough = true }
 }
 
 pub proof fn seeing_enough_ends_the_wait(game: Game, frames: [Milliseconds], steering: Steering) {
