@@ -29,7 +29,7 @@ claim never uses tonight.advance except [stage.animate]
 // While the light is on, none passes if the picture is gone.
 claim before tonight.advance(_, _) {
   if tonight.game is some(game) and game.phase is :sweeping | :flickering {
-    not stage.is_picture_gone
+    stage.picture == :whole
   }
 }
 

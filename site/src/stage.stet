@@ -1,6 +1,7 @@
 // The canvas, and the loop that keeps it moving.
 import browser
 import ./captions { Caption, Remarks }
+import ./clock { FrameClock }
 import ./paint/morning { draw_memory, draw_morning, draw_solution, settling_time }
 import ./paint/pen { Pen }
 import ./paint/night { draw_night, draw_showpiece }
@@ -14,9 +15,6 @@ import ./tonight
 // The first screen shows a campsite of its own, so it gives nothing away.
 const showpiece = pitch(:saturday, 12).solution.layout
 
-// A hidden tab gets no frames, so a long gap counts as a short one and the game waits.
-const longest_frame = 100
-
 // Once the morning has settled there's no need to paint each frame, which spares a phone's battery.
 live still_picture: Overlay? = if tonight.game is some(game) and game.phase == :morning {
   if session.overlay != :walk or game.time_in_phase > settling_time {
@@ -28,47 +26,65 @@ live still_picture: Overlay? = if tonight.game is some(game) and game.phase == :
   none
 }
 
-// When the browser resets its graphics, it takes each canvas away for a while and gives it back
-// empty. The picture is gone from then until it's painted again.
-pub var is_picture_gone = false
+// When the browser resets its graphics, each canvas is lost for a while, and comes back wiped.
+pub type Picture = whole | lost | wiped
+
+pub var picture = Picture.whole
+
+// The canvas on the page, the scenery that's kept for it, and any still picture that it has on it.
+type Easel { pen: Pen, scenery: Scenery, still_on_show: Overlay? = none }
+
+fn animate(canvas: HTMLCanvasElement) {
+  var easel = Easel(canvas) else return
+  var clock = FrameClock(await Window.next_frame())
+  loop {
+    elapsed = clock.tick(await Window.next_frame())
+
+    // This order keeps an unseen rope from tripping anyone. A reset is noticed before time passes,
+    // and the picture only counts as back after that. So the beam is painted again where it
+    // stopped, before it moves on.
+    look_for_a_reset(easel)
+    if not must_hold_the_beam() { session.advance(elapsed) }
+    paint(edit easel, clock.now)
+  }
+}
+
+fn must_hold_the_beam() -> Bool {
+  @picture != :whole and tonight.game is some(game) and game.phase.is_light_on()
+}
+
+fn Easel.new(canvas: HTMLCanvasElement) -> Easel? {
+  easel = Easel { pen: try canvas.get_context("2d"), scenery: try Scenery() }
+
+  // A reset can be over between two frames, as it is in a hidden tab.
+  for pen in easel.pens() { pen.canvas.on_contextrestored(_ => @picture = :wiped) }
+  easel
+}
+
+fn Easel.pens(self) -> [Pen; 2] { [@pen, @scenery.pen] }
+
+fn look_for_a_reset(easel: Easel) {
+  if easel.pens().any(is_lost) { @picture = :lost } else if @picture == :lost { @picture = :wiped }
+}
 
 // Some browsers have no way to ask, and the call then fails.
 fn is_lost(pen: Pen) -> Bool {
   pen.is_context_lost() catch _ { false }
 }
 
-fn animate(canvas: HTMLCanvasElement) {
-  pen = canvas.get_context("2d") else return
-  var scenery = Scenery() else return
-  pens = [pen, scenery.pen]
-
-  // A reset can be over between two frames, as it is in a hidden tab.
-  for each_pen in pens {
-    each_pen.canvas.on_contextrestored(_ => @is_picture_gone = true)
+fn paint(edit easel: Easel, now: F64) {
+  if @picture == :lost { return }
+  if @picture == :wiped {
+    easel.scenery.forget()
+    easel.still_on_show = none
+    @picture = :whole
   }
 
-  var last_frame = (await Window.next_frame()).round()
-  var drawn: Overlay? = none
-  loop {
-    now = (await Window.next_frame()).round()
-    elapsed = (now - last_frame).to_int_clamped(0, longest_frame)
-    last_frame = now
-    can_paint = not pens.any(is_lost)
-    if not can_paint { @is_picture_gone = true }
-
-    // The beam waits until it's been painted again where it stopped, so it passes nothing unseen.
-    is_lit = tonight.game is some(game) and game.phase.is_light_on()
-    if not (is_lit and @is_picture_gone) { session.advance(elapsed) }
-    if not can_paint { continue }
-    if @is_picture_gone {
-      scenery.forget()
-      drawn = none
-      @is_picture_gone = false
-    }
-
-    if @still_picture is none or @still_picture != drawn { draw(pen, edit scenery, now) }
-    drawn = @still_picture
+  if @still_picture is none or @still_picture != easel.still_on_show {
+    draw(easel.pen, edit easel.scenery, now)
   }
+
+  easel.still_on_show = @still_picture
 }
 
 fn draw(pen: Pen, edit scenery: Scenery, now: F64) {
