@@ -55,14 +55,13 @@ claim never uses draw_ropes except [Scenery.draw, daylight.draw_morning]
 
 // Between walks, the arrow keys and Space are left to scroll the page and press its buttons.
 live is_night = tonight.phase is some(phase) and phase != :morning
-live is_asking = tonight.phase == some(:recalling)
 
 type Command = see_enough | step_high | confirm | skip | start | toggle_sound
 
 const sound_command = shortcuts.Command { id: Command.toggle_sound, label: "Sound", keys: "m" }
 
 // The arrow keys work while Shift is down, so Space and Enter have to work then too.
-live commands: List<shortcuts.Command<Command>> = if @is_asking {
+live commands: List<shortcuts.Command<Command>> = if tonight.is_asking {
   [
     shortcuts.Command { id: Command.confirm, label: "That's where", keys: "enter" },
     shortcuts.Command { id: Command.confirm, label: "That's where", keys: "shift+enter" },
@@ -89,12 +88,11 @@ fn hear_key(event: KeyEvent) {
   if @listener.press(event, @commands) is some(command) {
     if not event.repeat { run(command) }
   } else if event.meta {
-    // A Mac doesn't report a key that's let go while Command is down.
-    session.let_go()
+    session.let_go(:command_key)
   } else if @is_night and steers(event.code) and not event.ctrl and not event.alt {
     event.prevent_default()
     session.press_key(event.code, event.repeat)
-  } else if @is_asking and (event.code == "Space" or event.key == "Enter") {
+  } else if tonight.is_asking and (event.code == "Space" or event.key == "Enter") {
     // These would press whichever button has the focus.
     event.prevent_default()
   }

@@ -10,7 +10,7 @@ import ./rules/nights { Night }
 import ./rules/quiz { Reply }
 import ./rules/remarks { Remark, remark_on }
 import ./rules/review { Review, review }
-import ./rules/steering { Steering, nudge_of }
+import ./rules/steering { Interruption, Steering, nudge_of }
 import ./rules/sweep { Milliseconds }
 import ./rules/verdict { stars_for }
 import ./rules/walk { Walk }
@@ -43,9 +43,6 @@ pub var overlay = Overlay.walk
 pub var remarks: List<Remark> = []
 
 var steering = Steering()
-
-// The player has been away from the page, and hasn't pressed a steering key since.
-var is_just_back = false
 
 pub fn choose(night: Night) { @chosen_night = night }
 
@@ -97,9 +94,10 @@ fn save_stars(night: Night, walk: Walk) {
   @logbook.change(it => it.record_stars(night, stars))
 }
 
-// Only a fresh press can make a mark. The page may have been scrolled down to reach Give up.
 fn begin_a_question() {
-  let_go()
+  let_go(:new_question)
+
+  // The page may have been scrolled down to reach Give up.
   Window.scroll("html", 0, 0)
 }
 
@@ -126,10 +124,7 @@ pub fn show(chosen: Overlay, is_shown: Bool) {
 }
 
 pub fn press_key(key: Str, is_repeat: Bool) {
-  // A key that was down before this question came up, or before they came back, goes on repeating.
-  needs_a_fresh_press = tonight.phase == some(:recalling) or @is_just_back
-  if is_repeat and needs_a_fresh_press and not @steering.holds_key(key) { return }
-  @is_just_back = false
+  if is_repeat and @steering.ignores_repeat(key, tonight.is_asking) { return }
   @steering.press_key(key)
   if nudge_of(key) is some(nudge) { reply(nudge) }
 }
@@ -148,14 +143,13 @@ pub fn move_pointer(id: Int, point: Point) {
 
 pub fn release_pointer(id: Int) { @steering.release_pointer(id) }
 
-pub fn let_go() { @steering = Steering() }
+pub fn let_go(reason: Interruption) { @steering.let_go(reason) }
 
-// A key or a button that's let go anywhere else is never reported. Going to another page doesn't
-// take the focus from this one, which the browser may keep as it is for Back or Forward.
+// Going to another page doesn't take the focus from this one, which the browser may keep as it is
+// for Back or Forward.
 task let_go_on_leaving {
   loop {
     await Window.wait_for(["blur", "pagehide", "visibilitychange"])
-    let_go()
-    @is_just_back = true
+    let_go(:leaving)
   }
 }

@@ -11,6 +11,7 @@ import ./rules/sweep { Milliseconds }
 pub var game: Game? = none
 
 pub live phase = @game?.phase
+pub live is_asking = @phase == some(:recalling)
 
 // A night that's under way is neither dropped nor swapped for another, so its field stays as it is.
 spec fn is_kept(before: Game?, after: Game?) -> Bool {

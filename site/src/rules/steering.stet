@@ -35,21 +35,41 @@ pub type Steering {
   // The last one to go down is the one that steers.
   held_pointers: List<Pointer> = [],
   tapped_point: Point? = none,
+  // The player has been away from the page, and hasn't pressed a steering key since.
+  is_just_back: Bool = false,
 }
 
 pub fn Steering.new() -> Steering { Steering {} }
 
 pub fn steers(key: Str) -> Bool { direction_of(key) is not none }
 
+// These are the three times when every old press stops counting.
+pub type Interruption =
+  // A Mac doesn't report a key that's let go while Command is down.
+  | command_key
+  // Only a fresh press can make a mark.
+  | new_question
+  // A key or a button that's let go on another page, tab or window is never reported.
+  | leaving
+
+pub fn Steering.let_go(edit self, reason: Interruption) {
+  self = Steering { is_just_back: @is_just_back or reason == :leaving }
+}
+
+// A key that's still down goes on repeating after it's been let go of here. That's no press during
+// a question, or when the player is just back, but at any other time it takes hold again.
+pub fn Steering.ignores_repeat(self, key: Str, is_asking: Bool) -> Bool {
+  (is_asking or @is_just_back) and not @held_keys.has(key)
+}
+
 pub fn Steering.press_key(edit self, key: Str) {
+  @is_just_back = false
   if @held_keys.has(key) { return }
   @held_keys.add(key)
   @tapped_keys.add(key)
 }
 
 pub fn Steering.release_key(edit self, key: Str) { _ = @held_keys.swap_remove(key) }
-
-pub fn Steering.holds_key(self, key: Str) -> Bool { @held_keys.has(key) }
 
 pub fn Steering.follows_pointer(self, id: Int) -> Bool { @held_pointers.last()?.id == id }
 

@@ -37,6 +37,30 @@ test "a held key's repeats don't add a stride after it's let go" {
   expect steering.take_pace(here) is none
 }
 
+test "an interruption ends every press, and a repeat can't undo that in a question or after leaving" {
+  (reason, is_asking, is_ignored) = each(
+    (Interruption.command_key, false, false),
+    (Interruption.command_key, true, true),
+    (Interruption.new_question, true, true),
+    (Interruption.leaving, false, true),
+  )
+  var steering = Steering()
+  steering.press_key("KeyD")
+  steering.press_pointer(1, Point { x: 0, y: 0 })
+  expect not steering.ignores_repeat("KeyD", is_asking)
+  steering.let_go(reason)
+  expect steering.pace(here) is none and steering.ignores_repeat("KeyD", is_asking) == is_ignored
+}
+
+test "a player is just back until they press a key, even if Command comes first" {
+  var steering = Steering()
+  steering.let_go(:leaving)
+  steering.let_go(:command_key)
+  expect steering.ignores_repeat("KeyD", false)
+  steering.press_key("KeyW")
+  expect not steering.ignores_repeat("KeyD", false)
+}
+
 test "two keys go between them, and opposite keys cancel" {
   var steering = Steering()
   steering.press_key("ArrowRight")
