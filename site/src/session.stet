@@ -61,25 +61,23 @@ pub fn start() {
   Window.scroll("html", 0, 0)
 }
 
-pub fn advance(elapsed: Milliseconds) {
-  cues = tonight.advance(elapsed, edit @steering)
-  if not cues.is_empty() { react_to(cues) }
-}
+pub fn advance(elapsed: Milliseconds) { react_to(tonight.advance(elapsed, edit @steering)) }
 
 // This does nothing unless a question is up.
-pub fn reply(given: Reply) {
-  cues = tonight.reply(given)
-  if cues.has(:sunrise) and tonight.game is some(game) { greet_the_morning(game) }
-  if not cues.is_empty() { react_to(cues) }
-}
+pub fn reply(given: Reply) { react_to(tonight.reply(given)) }
 
+// All that the page does about a cue, whether it came from a frame or from a reply.
 fn react_to(cues: [Cue]) {
+  proved require if cues.has(:sunrise) { tonight.game?.phase == some(:morning) }
+
   // No cue is dropped on its way to the player.
   claim if old tonight.game is not none {
     every cue in cues { sound.play(cue) called }
   }
 
+  if cues.is_empty() { return }
   playing = tonight.game else return
+  if cues.has(:sunrise) { greet_the_morning(playing) }
   for cue in cues { sound.play(cue) }
   heard = cues.filter_map(cue => remark_on(cue, playing.walk))
   if not heard.is_empty() { show_remarks(heard) }

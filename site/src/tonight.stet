@@ -43,6 +43,8 @@ pub fn advance(elapsed: Milliseconds, edit steering: Steering) -> List<Cue> {
       and later.is_announced_by(result, earlier)
   }
 
+  claim not result.has(:sunrise)
+
   if edit @game is some(playing) { playing.advance(elapsed, edit steering) } else { [] }
 }
 

@@ -154,10 +154,11 @@ pub fn Game.advance(edit self, elapsed: Milliseconds, edit steering: Steering) -
   claim @walk.strides.size <= old @walk.strides.size + 1
   claim @walk.high_steps == old @walk.high_steps
   claim @is_announced_by(result, old self)
-  claim result.has(:sunrise) == (@phase == :morning and old @phase != :morning)
 
-  // The questions have no time limit, and nothing that steers the camper can answer one.
+  // The questions have no time limit, and nothing that steers the camper can answer one. So no
+  // frame brings the sunrise.
   claim identical(@quiz, old @quiz)
+  claim not result.has(:sunrise) and (@phase == :morning) == (old @phase == :morning)
 
   // Only the player can say that they've seen enough.
   claim @has_seen_enough == old @has_seen_enough
@@ -252,6 +253,8 @@ pub fn Game.reply(edit self, reply: Reply) -> List<Cue> {
   answered = @quiz.confirmed.size
   @quiz.reply(reply)
   if @quiz.is_over() {
+    // Game's claims have to hold at each call of a method, so this can't use `enter`. The one that
+    // ties the morning to the end of the questions is false until the next line.
     @phase = :morning
     @time_in_phase = 0
     return [:sunrise]
@@ -268,6 +271,7 @@ pub fn Game.answers(self) -> List<Answer> {
   measure(@walk.layout, @quiz.confirmed)
 }
 
+// Every phase but the morning begins here. That one begins in `reply`.
 fn Game.enter(edit self, phase: Phase) {
   proved require @sweep.is_over() or phase == :sweeping
   proved require phase != :morning
