@@ -12,10 +12,10 @@ import ../rules/layout { field_height, field_width }
 
 // The circles are made `stretch` times as wide as they're tall, since tags are wide. No spot is
 // nearer to the map's edges than the margins.
-table Kind   | radii: List<F64>                    | stretch: F64 | margin_across: Int | margin_down: Int {
-  number     | [0.0, 60.0, 85.0, 110.0, 150.0]     | 1.0          | 0                  | 0
-  walk_tag   | [115.0, 170.0, 230.0]               | 1.4          | 130                | 30
-  answer_tag | [115.0, 170.0, 230.0, 340.0, 460.0] | 1.4          | 260                | 60
+table Kind   | radii: List<F64>                    | stretch: F64 | margin_x: Int | margin_y: Int {
+  number     | [0.0, 60.0, 85.0, 110.0, 150.0]     | 1.0          | 0             | 0
+  walk_tag   | [115.0, 170.0, 230.0]               | 1.4          | 130           | 30
+  answer_tag | [115.0, 170.0, 230.0, 340.0, 460.0] | 1.4          | 260           | 60
 }
 
 // All that some words, or a symbol, can cover.
@@ -80,7 +80,7 @@ fn spots_round(anchor: Point, kind: Kind) -> List<Point> {
   kind.radii.flat_map(radius => List.filled_by(12, turn => {
     angle = F64(turn) * tau / 12.0
     spot = anchor.plus(Point.nearest(angle.sin() * radius * kind.stretch, -angle.cos() * radius))
-    within_margins(spot, kind.margin_across, kind.margin_down)
+    within_margins(spot, kind.margin_x, kind.margin_y)
   }))
 }
 
@@ -94,7 +94,9 @@ fn within_margins(spot: Point, across: Int, down: Int) -> Point {
 // A sight counts for 100 if it's right at the spot, and for 0 if it's outside the berth.
 fn Berth.crowding(self, spot: Point, sights: [Point]) -> Int {
   sights.sum(sight => {
-    room = max(F64(sight.x - spot.x).abs() / F64(@across), F64(sight.y - spot.y).abs() / F64(@down))
+    (across, down) = ((sight.x - spot.x).abs(), (sight.y - spot.y).abs())
+    if across >= @across or down >= @down { return 0 }
+    room = max(F64(across) / F64(@across), F64(down) / F64(@down))
     (100.0 - 100.0 * room).to_int_clamped(0, 100)
   })
 }
