@@ -1,106 +1,167 @@
 # Back to the Tent
 
-Memorize a campsite in one sweep of a flashlight, then walk home in the dark without tripping on any
-ropes. It's a web page that draws on a 2D canvas, written in Stet. Stet's pages are experimental, and
-this one has been tried only in Chromium.
+This is a game about how well you remember a place. You get one sweep of a flashlight to memorize a
+campsite, and then you walk home in the dark without tripping on any ropes. The morning shows where
+you really went, and whether things crept closer in your memory.
 
-    stet run --watch    # serves it at http://127.0.0.1:8080, and needs Node 22.15 or later
-    stet test --scripts # the page tests and the scripts in test/ need Chromium
+It's a web page that draws on a 2D canvas, written in Stet. Stet's pages are experimental, and this
+one has been tried only in Chromium.
+
+## How to run it
+
+You need Stet, and Node 22.15 or later. This command serves the game at http://127.0.0.1:8080.
+
+    stet run --watch
+
+The first of these proves the claims, and the second runs the tests, which need Chromium.
+
     stet prove
+    stet test --scripts
 
 ## How to play
 
 1. Choose a night and switch on the flashlight (F). It sweeps the field once, and dies. To get
-   going sooner, press F again or "I've seen enough", and you can walk within a second. That costs
-   nothing and earns nothing.
+   going sooner, press F again or "I've seen enough".
 2. Walk to the yellow tent with the arrow keys or WASD, or press and hold where you want to go. You
    see only your feet. Touching any side of your own tent gets you into bed.
 3. Press Space, or the big button, where you expect a rope. A high step covers your next four
-   strides of 30 cm, and you get only a few. M turns the sound off.
+   strides of 30 cm, and you get only a few.
 4. Before sunrise, mark where you remember the first rope or tent on each of three lines. Press or
    drag on the field, or use Left and Right (or A and D), which begin 4 m out and move 10 cm. Enter
    confirms a mark for good, and Escape skips to the morning.
 
-The morning replays your footprints, with each trip, near miss and needless high step, and says
-whether things crept closer in your memory. You get a star for getting home, a second for waking
-nobody, and a third for wasting no high step. The seven nights get harder, and every try is a new
-field. "Dare a friend" copies a link to the one that you just walked.
+The morning replays your footprints, with each trip, near miss and needless high step. You get a star
+for getting home, a second for waking nobody, and a third for wasting no high step. The seven nights
+get harder, and every try is a new field. "Dare a friend" copies a link to the one that you just
+walked. M turns the sound off.
 
-## How your memory is measured
+### A night to try
 
-The lines run from your starting spot to the grass's north-east corner, due east to the hedge, and
-to the south-east corner. The *truth* is how far a line runs before it comes to its first rope, peg
-or tent's wall, or else its whole length.
+1. Open http://127.0.0.1:8080/?night=monday&pitch=3, press F, and wait for the dark.
+2. Tap Right 16 times, press Space, and tap Right 25 more times. About two taps a second is a good
+   pace.
+3. Confirm marks of 700, 530 and 530 cm. That's 31, 14 and 14 taps of Right, with Enter after each
+   mark.
 
-A peg counts as it's drawn. It's on a line if its middle is 9 cm or less from it, whether or not the
-line also crosses its rope, and its place is the line's nearest point to that middle. That's the
-limit: a peg that the line passes further from doesn't count, however near, and nor does a rope or a
-wall that it doesn't touch. A peg trips nobody.
+You get three stars, and the report includes these lines.
 
-An answer's *error* is the truth less your mark's distance, to the nearest centimeter. It's spot on up
-to 20 cm either way, and otherwise closer or further.
+    Like a ghost
+    You walked 12.3 m and woke nobody.
+    Things stayed put
+    You were 2 cm off on average, and leaned 2 cm closer.
 
-The *lean* is the average error, and the *miss* is the average size of the errors. Things crept
-closer or slipped away if the lean is over 20 cm. Otherwise they wandered both ways if the miss is
-40 cm or more, and else stayed put. The report gives them as "You were 101 cm off on average, and
-leaned 1 cm closer", and a lean of 0 as "leaned neither way". Only confirmed answers count, and none
-changes your stars. "Show what I remembered" puts them on the map.
+## The rules in detail
 
-## What the brief left open
+These settle what the brief in SPEC.md left open.
 
-- Once you've seen enough, the beam hurries through the rest of its sweep, in 0.8 s at most, and goes
-  out with no flicker. It can't just go out, since a rope that it hadn't shown could then trip you.
-- For the same reason, no frame swings the beam past anything without lighting it. So on a device
-  that draws under 12 frames a second, the wait can be over a second. It's then 11 frames at most.
-- If the browser resets its graphics, whatever was on show comes back. While the picture is gone the
-  light waits, even if you've seen enough, and the rest of the game doesn't. The page learns of a
-  reset a moment late, but the beam is wide enough to make up for two frames that were never shown.
+### The light
+
+- The beam never passes anything without lighting it, since a rope that it hadn't shown could then
+  trip you. So when you've seen enough, it hurries through the rest of its sweep, in 0.8 s at most,
+  and goes out with no flicker. That costs nothing and earns nothing.
+- You can then walk within a second. On a device that draws under 12 frames a second the wait can be
+  longer, but it's 11 frames at most.
 - F and "I've seen enough" count only while the beam is sweeping or flickering, and only once. An F
   that's held from before then doesn't count. The button goes when the light does, and no other takes
   its place.
+- If the browser resets its graphics, whatever was on show comes back. While the picture is gone the
+  light waits, even if you've seen enough, and the rest of the game doesn't. The page learns of a
+  reset a moment late, but the beam is wide enough to make up for two frames that were never shown.
+
+### Walking
+
 - Each rope belongs to a tent, and tripping on it wakes whoever sleeps there, even if they've been
   woken before. You stumble over the rope and go on. One stride over two ropes is two trips.
 - A foot that lands exactly on a rope counts as being on one fixed side of it. So stepping on and back
   off is two trips from one side and none from the other, and going on over is always one.
-- Tents and the hedge stop you, but trip and wake nobody. If you're lost, you can sleep on the grass.
+- Tents and the hedge stop you, but trip and wake nobody. A peg trips nobody either. If you're lost,
+  you can sleep on the grass.
 - A press in the middle of a high step costs nothing, but one during its fourth stride spends another.
-  A high step that clears no rope is *needless*.
+- A high step that clears no rope is *needless*.
 - A *near miss* is an ordinary stride within 30 cm of a rope that you then leave, or end the night
   beside, without crossing.
+
+### Keys, fingers and screens
+
+- With two fingers on the field, the later one steers. Opposite keys cancel while they're both down.
+- When a question comes up, or you come back from another page, tab or window, no key or finger counts
+  as held until you press it again. You come back to the walk as you left it.
+- The smallest screens that the game is laid out for are 320 by 480 upright, and 480 by 300 sideways.
+
+### The questions
+
+- The lines run from your starting spot to the grass's north-east corner, due east to the hedge, and
+  to the south-east corner.
+- Space and F do nothing in a question.
+- Enter confirms wherever the focus is, unless you've tabbed to "Skip to morning", which it then
+  presses. The mouse never leaves the focus on that button.
+- While the sound button's tooltip is showing, the first Escape only closes that.
+
+### How your memory is measured
+
+- Only confirmed answers count, and none changes your stars. High steps have no part in it.
+- The *truth* is how far a line runs before it comes to its first rope, peg or tent's wall, or else
+  its whole length.
+- A peg counts as it's drawn. It's on a line if its middle is 9 cm or less from it, whether or not the
+  line also crosses its rope, and its place is the line's nearest point to that middle. A peg that's
+  any further from the line doesn't count, and nor does a rope or a wall that the line doesn't touch.
+- An answer's *error* is the truth less your mark's distance, to the nearest centimeter. It's spot on
+  up to 20 cm either way, and otherwise closer or further.
+- The *lean* is the average error, and the *miss* is the average size of the errors. Both are rounded
+  before the headline is chosen, and a half goes away from zero. The report gives them as "You were
+  101 cm off on average, and leaned 1 cm closer", and a lean of 0 as "leaned neither way".
+- Things crept closer or slipped away if the lean is over 20 cm. Otherwise they wandered both ways if
+  the miss is 40 cm or more, and else stayed put.
+- The gauge runs 2 m each way, and a larger error's dot sits at its end.
+- The line about your habit appears once three answers are kept, if some are from an earlier night.
+
+### The map
+
 - A high step's tag compares its middle with the nearest rope that you crossed within 2 m of walking,
-  and says how *early* or *late* it was. That has no part in the report on your memory.
+  and says how *early* or *late* it was.
 - A needless high step is violet, and goes over a good one. It always has a violet tag, which says
   "needless" or "needless, 113 cm early", and never "spot on".
-- Stars, the errors of your last 50 answers and the sound setting are kept in the browser. Stars are
-  saved by the stride that reaches bed, and answers at sunrise. The guesses that earlier versions
-  saved are dropped.
-- The line about your habit appears once three answers are kept, if some are from an earlier night.
-- Space, F, and a key or a finger that was already down when a question came up do nothing in it.
-- Enter confirms wherever the focus is, unless you've tabbed to "Skip to morning", which it then
-  presses. The mouse never leaves the focus on that button. While the sound button's tooltip is
-  showing, the first Escape only closes that.
-- The lean and the miss are rounded before the headline is chosen, and a half goes away from zero.
-  The gauge runs 2 m each way, and a larger error's dot sits at its end.
 - A trip that's under 55 cm from an earlier trip's burst shares it, and the burst says how many they
   are. Near misses share a ring in the same way. A number that would hide another, or the middle of
-  another symbol, moves aside on a string. The clean route's high steps are numbered.
-- A friend's field earns stars like any other, and opening its link again gives the same field.
-- When you come back from another page, tab or window, the walk is as you left it, and nothing counts
-  as held until you press it again.
-- With two fingers on the field, the later one steers. Opposite keys cancel while they're both down.
-- The smallest screens that it's laid out for are 320 by 480 upright, and 480 by 300 sideways.
+  another symbol, moves aside on a string.
+- "Show what I remembered" puts your answers on the map. "Show a clean route" numbers that route's
+  high steps.
 
-## The rules, and how they're kept
+### Saving and sharing
+
+- Stars, the errors of your last 50 answers and the sound setting are kept in the browser. Stars are
+  saved by the stride that reaches bed, and answers at sunrise.
+- Earlier versions saved how early each high step was, as "creeps". Their stars are kept, and those
+  figures are dropped.
+- A friend's field earns stars like any other, and opening its link again gives the same field.
+
+## Known limits
+
+- Quick taps lose strides. Four taps a second all count, but at five or more some don't.
+- F does nothing while Shift is down, and neither F nor M works on a Russian layout. The number pad's
+  Right arrow neither walks nor makes a mark. Space doesn't press "I've seen enough" when you've
+  tabbed to it, though Enter does.
+- Confirmed answers are lost if you leave before sunrise.
+- If what's saved can't be read, you begin again with no stars, and aren't told.
+- A dare's link earns stars however often it's opened, even after you've seen its map.
+- At 480 by 300, the sleepers' speech can hide your feet.
+- At 320 by 480, the notice that nothing can be saved covers most of Step high until you dismiss it.
+- On a short upright phone, the map has scrolled out of view by the time you reach its switches.
+- On the smallest screens, a large font shrinks the field, and can push Step high off the screen.
+- With high contrast on, the chosen night's button and the gauge are blank, spent high steps look like
+  unspent ones, and the map's key has no symbol for a trip or a needless high step.
+
+## What's proved, and what's only tested
 
 Each rule says which part of it is proved, and which is only tested. Four gaps apply to them all:
 
 - **No proof says what's on the screen.** The proofs say what the game works out, and what it asks to
-  have painted. The pixels, words and counts that you see are only tested. REVIEWS.md lists cases
-  where they're wrong.
+  have painted. The pixels, words and counts that you see are only tested, and some of the known
+  limits are cases where they're wrong.
 - **The controls and the clock are only tested.** That's what each key, button and touch does, and
   how long things take in real time.
 - **Saving is only tested.** That's when stars and answers are saved, and that the stars saved are the
-  ones you earned. If what's saved can't be read, you begin again with no stars.
+  ones you earned.
 - **No proof rules out a crash.** The proofs about painting and the page's handlers also rest on
   Stet's model of a page, which is experimental.
 
@@ -216,11 +277,17 @@ can't do.
 
 - rules/ has no vars or views. Start with walk.stet, campsite.stet and game.stet. The questions are
   in quiz.stet and answers.stet, and the algebra behind some proofs is in rules/lemmas/.
-- paint/ draws on the canvas, and stage.stet runs the frames.
-- tonight.stet has the game, and session.stet the rest of the page's state. Only the six functions
+- stage.stet runs the frames, and captions.stet has the words that go with them.
+- paint/ draws on the canvas. Its placing.stet decides where each tag and number goes on the map.
+- tonight.stet has the game, and session.stet has the rest of the page's state. Only the six functions
   in tonight.stet can change the game, and each claims that a night keeps its field. A seventh would
   need the same claim, and the prover wouldn't notice if that were left out.
-- app.stet has the keys and the claims about every handler, and panels/ what's beside the field.
+- app.stet has the keys and the claims about every handler, and panels/ has what's beside the field.
+- A file's tests are beside it. playthroughs.tests plays whole nights, and helpers.tests and
+  screens.tests have what the page tests share.
+
+In the code, a *mark* is where the player puts an answer, and a *symbol* is a burst, ring or band on
+the map. *Memory* is about the answers, and *timing* is how early or late a high step was.
 
 The page uses Stet's look, icons, toasts, tooltips and shortcuts. The steering keys don't go through
 widgets/shortcuts, which hears presses but not how long a key is held.
