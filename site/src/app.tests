@@ -173,6 +173,8 @@ fn fits_the_walk(tab: BrowserTab, screen: Screen) -> Bool {
 }
 
 test "the field and the big button are on any screen from 320 by 480, either way up" {
+  set_time_limit(120s)  // It tries 50 screens.
+
   // Friday has the most high steps to show.
   tab = open_in_the_dark("/?night=friday&pitch=1")
   expect misfits(tab, fits_the_walk) == []
@@ -208,7 +210,10 @@ test "no notice or tooltip is over the field while the flashlight is on" {
   expect not is_over_the_field(tab, role(:alert))
 }
 
-test "no amount of clicking about breaks the page" { open_in_the_dark(monday).run_random_steps(40) }
+test "no amount of clicking about breaks the page" {
+  set_time_limit(120s)  // It takes 40 random steps.
+  open_in_the_dark(monday).run_random_steps(40)
+}
 
 test "F switches on the flashlight for a new night, but there's no second look in the dark" {
   tab = open_in_the_dark(monday)

@@ -73,6 +73,7 @@ fn fits_the_sweep(tab: BrowserTab, screen: Screen) -> Bool {
 }
 
 test "the button ends the wait on the smallest screens, and pressing on there spends nothing" {
+  set_time_limit(120s)  // It watches most of a sweep.
   (width, height) = each((320, 480), (480, 300))
   tab = open_in_the_light(5700ms)
   tab.resize(width, height)
@@ -90,6 +91,8 @@ test "the button ends the wait on the smallest screens, and pressing on there sp
 }
 
 test "the field and the button are on any screen from 320 by 480, either way up" {
+  set_time_limit(120s)  // It tries 50 screens.
+
   // Wednesday has the longest name, which the button is beside.
   tab = open_at("/?night=wednesday&pitch=1")
   tab.press("f")
@@ -138,6 +141,7 @@ test "a second F changes nothing, and one in the dark shows nothing" {
 type Mispress = held_key | early_key | early_click | right_click
 
 test "an F that's held or too early doesn't end the wait, and nor does a right click" {
+  set_time_limit(120s)  // It watches a whole sweep.
   mispress = each(Mispress.all)
   tab = open_at(monday)
   tab.key_down("f")

@@ -224,6 +224,7 @@ fn fits_the_question(tab: BrowserTab, screen: Screen) -> Bool {
 }
 
 test "the field and both buttons are on any screen from 320 by 480, either way up" {
+  set_time_limit(120s)  // It tries 50 screens.
   tab = open_at_the_questions(monday)
   expect misfits(tab, fits_the_question) == []
 }
@@ -250,5 +251,6 @@ test "the notice that the stars couldn't be saved hides none of them" {
 }
 
 test "no amount of clicking about breaks the questions" {
+  set_time_limit(120s)  // It takes 40 random steps.
   open_at_the_questions(saturday).run_random_steps(40)
 }
